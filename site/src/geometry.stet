@@ -27,3 +27,41 @@ pub fn Spot.squared_distance(self, other: Spot) -> Int {
 }
 
 pub fn distance(a: Point, b: Point) -> F64 { (a - b).length() }
+
+pub data Disc { center: Point, radius: F64 }
+
+pub const whole_lake = Disc { center: vec2(0.0, 0.0), radius: F64(lake_radius) }
+
+pub fn Disc.contains(self, point: Point) -> Bool { distance(@center, point) <= @radius }
+
+pub data Segment { from: Point, to: Point }
+
+pub fn Segment.length(self) -> F64 { distance(@from, @to) }
+
+// The point that's this share of the way along.
+pub fn Segment.at(self, share: F64) -> Point { @from.mix(@to, share) }
+
+fn Segment.between(self, start: F64, end: F64) -> Segment {
+  Segment { from: @at(start), to: @at(end) }
+}
+
+// The share of the way along at which the segment's line passes closest to `point`.
+fn Segment.closest_share(self, point: Point) -> F64 {
+  along = @to - @from
+  if @from == @to { 0.0 } else { (point - @from).dot(along) / along.length_squared() }
+}
+
+// The shares at which the segment enters and leaves a disc, or none if it stays outside.
+fn Segment.passage(self, disc: Disc) -> (F64, F64)? {
+  middle = @closest_share(disc.center)
+  miss = distance(@at(middle), disc.center)
+  if miss >= disc.radius or @from == @to { return none }
+  half = (disc.radius * disc.radius - miss * miss).sqrt() / @length()
+  (start, end) = (max(middle - half, 0.0), min(middle + half, 1.0))
+  if start < end { (start, end) } else { none }
+}
+
+pub fn Segment.part_inside(self, disc: Disc) -> Segment? {
+  (start, end) = try @passage(disc)
+  @between(start, end)
+}
