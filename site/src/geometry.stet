@@ -65,3 +65,15 @@ pub fn Segment.part_inside(self, disc: Disc) -> Segment? {
   (start, end) = try @passage(disc)
   @between(start, end)
 }
+
+pub fn Segment.parts_outside(self, disc: Disc) -> List<Segment> {
+  (start, end) = @passage(disc) else return [self]
+  var parts = List<Segment>()
+  if start > 0.0 { parts.push(@between(0.0, start)) }
+  if end < 1.0 { parts.push(@between(end, 1.0)) }
+  parts
+}
+
+pub fn Segment.distance_to(self, point: Point) -> F64 {
+  distance(@at(@closest_share(point).clamp(0.0, 1.0)), point)
+}
