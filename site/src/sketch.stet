@@ -11,6 +11,13 @@ pub const tolerance = 20.0
 // A stroke is a crack, or what the steam left of one.
 pub type Clue = stroke(Segment) | junction(Point)
 
+pub fn Clue.middle(self) -> Point {
+  match self {
+    :stroke(stroke) => stroke.at(0.5)
+    :junction(point) => point
+  }
+}
+
 // Nothing was drawn where there was `steam`.
 pub data Sketch { clues: List<Clue>, steam: List<Disc> = [] }
 

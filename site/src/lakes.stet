@@ -1,0 +1,110 @@
+// The lakes, by number. Twelve have names and lessons, and the rest are wild.
+import ./maker { Lake, Recipe, Style }
+
+pub const last_lake = 999
+
+pub type LakeNumber = Int where 1 <= it <= last_lake
+
+// `seed` picks one of the recipe's patterns. `brief` is read before the lake is matched.
+pub data Entry { name: Text, recipe: Recipe, seed: Int, brief: Text }
+
+pub const named_lakes: List<Entry> = [
+  Entry {
+    name: "First Light",
+    recipe: Recipe { plates: 2, anchors: 1, style: :cracks },
+    seed: 1,
+    brief: "Drag the bright upwelling until the glowing crack lies along the pale sketch. The one that's ringed with rock is anchored.",
+  },
+  Entry {
+    name: "Three Ways",
+    recipe: Recipe { plates: 3, anchors: 1, style: :cracks },
+    seed: 2,
+    brief: "Crust belongs to the nearest upwelling, so one drag moves several cracks. Start beside the anchor.",
+  },
+  Entry {
+    name: "Hall of Mirrors",
+    recipe: Recipe { plates: 6, anchors: 1, style: :cracks },
+    seed: 3,
+    brief: "Each upwelling that you settle tells you where its neighbors go. Guides can show you their reflections.",
+  },
+  Entry {
+    name: "Adrift",
+    recipe: Recipe { plates: 4, anchors: 0, style: :cracks },
+    seed: 4,
+    brief: "Nothing is anchored here. Put one upwelling in each plate of the sketch, then nudge them by turns until they agree.",
+  },
+  Entry {
+    name: "A Breath of Steam",
+    recipe: Recipe { plates: 5, anchors: 1, style: :steam(1) },
+    seed: 5,
+    brief: "Steam hid part of the lake yesterday. Match the strokes that were drawn, and do as you like under the cloud.",
+  },
+  Entry {
+    name: "Two Plumes",
+    recipe: Recipe { plates: 7, anchors: 1, style: :steam(2) },
+    seed: 6,
+    brief: "A scrap of a crack is as good a mirror as the whole of it.",
+  },
+  Entry {
+    name: "Lost Bearings",
+    recipe: Recipe { plates: 5, anchors: 0, style: :steam(1) },
+    seed: 7,
+    brief: "There's steam, and no anchor. Begin with the plate that has the most strokes around it.",
+  },
+  Entry {
+    name: "Whiteout",
+    recipe: Recipe { plates: 10, anchors: 1, style: :steam(3) },
+    seed: 8,
+    brief: "Work outward from the anchor, and go around the clouds.",
+  },
+  Entry {
+    name: "One Spark",
+    recipe: Recipe { plates: 3, anchors: 1, style: :junctions },
+    seed: 9,
+    brief: "Only the brightest point was sketched. Make three cracks meet inside the ring.",
+  },
+  Entry {
+    name: "Compass Work",
+    recipe: Recipe { plates: 4, anchors: 1, style: :junctions },
+    seed: 10,
+    brief: "Two junctions share a crack, so two upwellings have to suit them both. Guides draw circles here.",
+  },
+  Entry {
+    name: "Constellation",
+    recipe: Recipe { plates: 6, anchors: 2, style: :junctions },
+    seed: 11,
+    brief: "An anchor fixes the circle around each junction of its plate. Look for where two circles cross.",
+  },
+  Entry {
+    name: "The Long Night",
+    recipe: Recipe { plates: 8, anchors: 3, style: :junctions },
+    seed: 12,
+    brief: "A handful of sparks is all that's left of yesterday. Imagine the cracks between them first.",
+  },
+]
+
+pub fn entry(number: LakeNumber) -> Entry {
+  if number <= named_lakes.size { return named_lakes[number - 1] }
+  Entry {
+    name: "Wild Lake",
+    recipe: wild_recipe(number),
+    seed: number,
+    brief: "Nobody chose this one. It's the same for everyone, though, so you can send its address to a friend.",
+  }
+}
+
+// The three styles take turns. Each runs through its sizes, with and without anchors.
+fn wild_recipe(number: LakeNumber) -> Recipe {
+  round = number / 3
+  size = round % 5
+  match number % 3 {
+    1 => Recipe { plates: 5 + size + round % 3, anchors: round % 2, style: :cracks }
+    2 => Recipe { plates: 6 + size, anchors: min(round % 4, 1), style: :steam(1 + size / 2) }
+    else => Recipe { plates: 5 + size, anchors: 1 + (size + 1) / 2, style: :junctions }
+  }
+}
+
+pub fn lake(number: LakeNumber) -> Lake {
+  chosen = entry(number)
+  maker.make(chosen.recipe, chosen.seed)
+}
