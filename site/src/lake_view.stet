@@ -1,0 +1,31 @@
+// The canvas that shows the lake.
+import browser
+import ./crust { Crust }
+import ./lakes
+import ./paint/scene { Painter, Scene }
+
+// A larger canvas would look no sharper, and would slow the frames.
+const most_pixels = 1600
+
+live crust = Crust.over(lakes.lake(3).yesterday)
+
+pub view LakeView() {
+  <canvas role="img" aria-label="The lava lake" on.mount={await animate(element)}></canvas>
+}
+
+fn animate(canvas: HTMLCanvasElement) {
+  painter = Painter.on(canvas) else return
+  loop {
+    now = await Window.next_frame()
+    match_screen(canvas)
+    painter.paint(Scene { crust: @crust }, now / 1000.0)
+  }
+}
+
+// Gives the canvas one pixel for each of the screen's.
+fn match_screen(canvas: HTMLCanvasElement) {
+  size = (F64(canvas.client_width) * window.device_pixel_ratio).to_int_clamped(1, most_pixels)
+  if canvas.width == size and canvas.height == size { return }
+  canvas.width = size
+  canvas.height = size
+}

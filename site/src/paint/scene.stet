@@ -1,0 +1,24 @@
+// Paints one frame of the lake.
+import browser
+import ../crust { Crust }
+import ./lava
+import ./pen { Pen, extent, fit }
+import ./rock
+
+// All that a frame shows.
+pub data Scene { crust: Crust }
+
+pub type Painter { pen: Pen, rock: CanvasPattern, shore: OffscreenCanvas }
+
+// Returns none if the browser won't draw on this canvas.
+pub fn Painter.on(canvas: HTMLCanvasElement) -> Painter? {
+  pen = try canvas.get_context("2d")
+  Painter { pen, rock: try pen.create_pattern(rock.crust_tile(), "repeat"), shore: rock.shore() }
+}
+
+pub fn Painter.paint(self, scene: Scene, seconds: F64) {
+  fit(@pen)
+  @pen.clear_rect(-extent, -extent, 2.0 * extent, 2.0 * extent)
+  lava.paint(@pen, scene.crust, @rock, seconds, 1.0)
+  @pen.draw_image(@shore, -extent, -extent, 2.0 * extent, 2.0 * extent)
+}
