@@ -1,13 +1,12 @@
 // The canvas that shows the lake.
 import browser
-import ./crust { Crust }
-import ./lakes
+import ./game
 import ./paint/scene { Painter, Scene }
 
 // A larger canvas would look no sharper, and would slow the frames.
 const most_pixels = 1600
 
-live crust = Crust.over(lakes.lake(3).yesterday)
+live scene = Scene { upwellings: game.upwellings, crust: game.crust, sketch: game.lake.sketch }
 
 pub view LakeView() {
   <canvas role="img" aria-label="The lava lake" on.mount={await animate(element)}></canvas>
@@ -18,7 +17,7 @@ fn animate(canvas: HTMLCanvasElement) {
   loop {
     now = await Window.next_frame()
     match_screen(canvas)
-    painter.paint(Scene { crust: @crust }, now / 1000.0)
+    painter.paint(@scene, now / 1000.0)
   }
 }
 

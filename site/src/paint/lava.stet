@@ -5,7 +5,7 @@ import vectors { vec2 }
 import extra/perlin { Noise }
 import ../crust { Crust, Plate }
 import ../geometry { Point, Segment, whole_lake }
-import ./pen { Pen, add_polygon, fill, fill_glow, stroke, trace_circle, trace_line }
+import ./shapes { Pen, add_polygon, fill, fill_glow, stroke, trace_circle }
 
 // The lava runs on a little way under the shore's boulders.
 const basin_radius = whole_lake.radius + 20.0
@@ -19,11 +19,7 @@ pub fn paint(pen: Pen, crust: Crust, rock: CanvasPattern, seconds: F64, heat: F6
   trace_circle(pen, whole_lake.center, basin_radius)
   pen.clip()
   paint_depths(pen)
-  for crack in crust.cracks { paint_halo(pen, crack, 62.0 * heat, "255 60 8", 0.95) }
-  for plate in crust.plates { paint_plate(pen, plate, rock, seconds) }
-  pen.global_composite_operation = :lighter
-  for crack in crust.cracks { paint_halo(pen, crack, 17.0 * heat, "255 70 10", 0.55) }
-  pen.global_composite_operation = :source_over
+  for plate in crust.plates { paint_plate(pen, plate, rock, seconds, heat) }
   paint_cracks(pen, crust.cracks, seconds, heat)
   pen.restore()
 }
@@ -33,16 +29,26 @@ fn paint_depths(pen: Pen) {
   fill_glow(pen, whole_lake.center, basin_radius, stops)
 }
 
-// A band of light that fades away on both sides of a crack, and beyond its ends.
-fn paint_halo(pen: Pen, crack: Segment, reach: F64, color: Str, strength: F64) {
-  for layer in 1..=7 {
-    share = F64(layer) / 7.0
-    trace_line(pen, crack)
-    stroke(pen, "rgb({color} / {strength / 6.0})", 2.0 * reach * share * share)
+// Heat soaks into a plate from each of its sides, and is gone by `reach`.
+fn paint_hot_sides(pen: Pen, plate: Plate, reach: F64, strength: F64) {
+  for i, from in plate.corners {
+    to = plate.corners[(i + 1) % plate.corners.size]
+    along = (to - from).normalize_or_zero() * reach
+    inward = along.perpendicular()
+    gradient = pen.create_linear_gradient(from.x, from.y, from.x + inward.x, from.y + inward.y)
+    for (share, left) in [(0.0, 1.0), (0.2, 0.62), (0.55, 0.2), (1.0, 0.0)] {
+      gradient.add_color_stop(share, "rgb(255 66 8 / {strength * left})")
+    }
+
+    (start, end) = (from - along * 3.0, to + along * 3.0)
+    pen.begin_path()
+    add_polygon(pen, [start, end, end + inward, start + inward])
+    pen.fill_style = gradient
+    pen.fill()
   }
 }
 
-fn paint_plate(pen: Pen, plate: Plate, rock: CanvasPattern, seconds: F64) {
+fn paint_plate(pen: Pen, plate: Plate, rock: CanvasPattern, seconds: F64, heat: F64) {
   center = plate.upwelling.point()
   pen.save()
   pen.begin_path()
@@ -50,16 +56,19 @@ fn paint_plate(pen: Pen, plate: Plate, rock: CanvasPattern, seconds: F64) {
   pen.clip()
   stops = [(0.0, "#ff9a2a"), (0.25, "rgb(240 60 8 / 0.7)"), (1.0, "rgb(160 20 0 / 0)")]
   fill_glow(pen, center, 135.0, stops)
+  paint_hot_sides(pen, plate, 125.0 * heat, 1.0)
+  paint_rock(pen, center, rock, seconds)
+  paint_hot_sides(pen, plate, 26.0 * heat, 0.7)
+  pen.restore()
+}
 
-  // The rock is laid from the upwelling, so that it slides along with a drag.
+// The rock is laid from the upwelling, so that it slides along with a drag.
+fn paint_rock(pen: Pen, center: Point, rock: CanvasPattern, seconds: F64) {
+  pen.save()
+  trace_circle(pen, whole_lake.center, basin_radius)
   pen.translate(center.x, center.y)
   pen.fill_style = rock
-  pen.fill_rect(
-    -center.x - basin_radius,
-    -center.y - basin_radius,
-    2.0 * basin_radius,
-    2.0 * basin_radius,
-  )
+  pen.fill()
   paint_ripples(pen, seconds)
   pen.restore()
 }

@@ -3,7 +3,7 @@ import browser
 import vectors { Vec3, vec2, vec3 }
 import extra/perlin { CellularNoise, Noise }
 import ../geometry { Point, whole_lake }
-import ./pen { extent }
+import ./shapes { extent }
 
 const tile_size = 384
 const shore_size = 1080
@@ -26,7 +26,7 @@ pub fn crust_tile() -> OffscreenCanvas {
     hollow = (0.45 - height * 3.0).clamp(0.0, 1.0)
     Pixel {
       color: vec3(0.105, 0.088, 0.1) * max(1.0 + slope * 9.0, 0.2),
-      opacity: 0.78 - 0.18 * hollow - 0.55 * vein * hollow,
+      opacity: 0.8 - 0.26 * hollow - 0.6 * vein * hollow,
     }
   })
 }

@@ -1,12 +1,16 @@
 // Paints one frame of the lake.
 import browser
 import ../crust { Crust }
+import ../sketch { Sketch }
+import ../upwellings { Upwellings }
+import ./chalk
 import ./lava
-import ./pen { Pen, extent, fit }
+import ./shapes { Pen, extent, fit }
 import ./rock
+import ./vents
 
 // All that a frame shows.
-pub data Scene { crust: Crust }
+pub data Scene { upwellings: Upwellings, crust: Crust, sketch: Sketch }
 
 pub type Painter { pen: Pen, rock: CanvasPattern, shore: OffscreenCanvas }
 
@@ -21,4 +25,9 @@ pub fn Painter.paint(self, scene: Scene, seconds: F64) {
   @pen.clear_rect(-extent, -extent, 2.0 * extent, 2.0 * extent)
   lava.paint(@pen, scene.crust, @rock, seconds, 1.0)
   @pen.draw_image(@shore, -extent, -extent, 2.0 * extent, 2.0 * extent)
+  for cloud in scene.sketch.steam { chalk.paint_cloud(@pen, cloud, seconds) }
+  vents.paint(@pen, scene.upwellings, seconds)
+
+  // The clues go on top, so that nothing can hide one.
+  chalk.paint_clues(@pen, scene.sketch, scene.crust)
 }
