@@ -3,21 +3,177 @@
 @palette { color: #ff8a2b }
 
 :root {
+  --font-heading: "Iowan Old Style", "Palatino Linotype", Palatino, Georgia, "Liberation Serif", serif;
   --night: #0b0809;
+  --ash: #b5a59f;
+  --bone: #f6ebe2;
+  --ember: #ff9a3d;
+  --chalk: #9fe8ff;
+  --seam: #3a2a27;
 }
 
-body {
+:root, body {
   background: var(--night);
 }
 
-.stage {
+h1, h2, h3, p {
+  margin: 0;
+}
+
+/* The words take a column on the left, and the lake is as large as the rest allows. */
+.game {
+  --side: 21rem;
+  --lake: min(100dvh, 100vw - var(--side) - 3rem);
   display: grid;
-  place-items: center;
+  grid-template:
+    "header stage" auto
+    "heading stage" 1fr
+    "play stage" auto
+    "lakes stage" 1fr / var(--side) var(--lake);
+  justify-content: space-evenly;
   min-height: 100dvh;
-  background: radial-gradient(closest-side, #2a0d07 70%, transparent);
+  overflow: clip;
+  background: var(--night);
+  color: var(--bone);
+}
+
+.game > header {
+  grid-area: header;
+  display: flex;
+  align-items: center;
+  padding-block: 1.5rem 1rem;
+}
+
+h1 {
+  flex: 1;
+  color: var(--ember);
+  font-size: 1.25rem;
+  font-style: italic;
+  font-weight: 400;
+}
+
+.heading {
+  grid-area: heading;
+  align-self: end;
+}
+
+.heading p {
+  color: var(--ash);
+  font-size: 0.8rem;
+  letter-spacing: 0.16em;
+  text-transform: uppercase;
+}
+
+.heading h2 {
+  font-size: 2.5rem;
+  font-weight: 400;
+  line-height: 1.15;
+}
+
+.stage {
+  grid-area: stage;
+  align-self: center;
+  position: relative;
+  isolation: isolate;
+}
+
+/* The lake lights up the night around it. */
+.stage::before {
+  content: "";
+  position: absolute;
+  inset: -22%;
+  z-index: -1;
+  background: radial-gradient(closest-side, rgb(255 60 10 / 0.2) 55%, rgb(255 60 10 / 0.05) 78%, transparent);
+  pointer-events: none;
 }
 
 canvas {
-  width: min(100dvh, 100vw);
+  display: block;
+  width: var(--lake);
+  max-width: none;
   aspect-ratio: 1;
+  border-radius: 50%;
+  cursor: grab;
+  touch-action: none;
+  user-select: none;
+  -webkit-user-select: none;
+  -webkit-tap-highlight-color: transparent;
+}
+
+canvas.dragging { cursor: grabbing }
+canvas.won { cursor: default }
+
+.play {
+  grid-area: play;
+  display: grid;
+  align-content: start;
+  gap: 1.1rem;
+  padding-block: 1rem;
+}
+
+.lamps {
+  display: flex;
+  gap: 3px;
+  margin-bottom: 0.5rem;
+}
+
+.lamps span {
+  flex: 1;
+  height: 5px;
+  border-radius: 3px;
+  background: var(--seam);
+  transition: background 0.25s, box-shadow 0.25s;
+}
+
+.lamps .lit {
+  background: var(--chalk);
+  box-shadow: 0 0 8px rgb(70 220 255 / 0.7);
+}
+
+.tally p {
+  color: var(--ash);
+  font-size: 0.875rem;
+  font-variant-numeric: tabular-nums;
+}
+
+/* It keeps its height, so that nothing jumps when its words change. */
+.story {
+  display: grid;
+  align-content: start;
+  gap: 0.6rem;
+  min-height: 9.5rem;
+  font-size: 1rem;
+  line-height: 1.5;
+}
+
+.story h3 {
+  color: var(--chalk);
+  font-size: 1.5rem;
+  font-weight: 400;
+}
+
+.notice {
+  color: var(--ember);
+  font-size: 0.875rem;
+}
+
+/* On a tall screen, the lake goes between its name and its story. */
+@media (max-aspect-ratio: 1.1) {
+  .game {
+    --lake: min(106vw, 66dvh);
+    grid-template: "header" "heading" "stage" "play" "lakes" 1fr / minmax(0, 34rem);
+    padding-inline: 1rem;
+  }
+
+  .game > header { padding-block: 0.5rem 0.25rem }
+  .heading h2 { font-size: 1.75rem }
+
+  .stage {
+    display: flex;
+    justify-content: center;
+  }
+
+  canvas { flex: none }
+  .play { padding-top: 0 }
+  .story { min-height: 0 }
 }

@@ -1,8 +1,18 @@
 // A puzzle in which the player drags the upwellings under a lava lake to match a sketch.
+import ./game
 import ./lake_view { LakeView }
+import ./panel { Heading, Story, Tally }
 
 view Page() {
-  <main class="game dark">
+  <main class="game dark" on.keydown.escape={game.cancel_drag()}>
+    <header>
+      <h1>"Plates on a Lava Lake"</h1>
+    </header>
+    <Heading/>
     <div class="stage"><LakeView/></div>
+    <section class="play">
+      <Tally/>
+      <Story/>
+    </section>
   </main>
 }

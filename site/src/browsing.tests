@@ -1,6 +1,7 @@
 // What the page tests share. They give places in the lake's units.
 import test_tabs { BrowserTab, TestColor, css, open_blank_tab, wait }
 import ./geometry { Point }
+import ./lakes
 
 // Painting is slow without a GPU, so the tests ask for few frames.
 pub fn open_lake(number: Int) -> BrowserTab {
@@ -15,8 +16,9 @@ pub fn pixel_of(tab: BrowserTab, point: Point) -> Point {
   (point + 540.0) * (tab.bounding_box(css("canvas")).width / 1080.0)
 }
 
+pub fn wait_for_paint() { wait(110ms) }
+
 pub fn color_at(tab: BrowserTab, point: Point) -> TestColor {
-  wait(110ms)
   pixel = pixel_of(tab, point)
   tab.color_at(css("canvas"), pixel.x, pixel.y)
 }
@@ -24,3 +26,40 @@ pub fn color_at(tab: BrowserTab, point: Point) -> TestColor {
 pub fn is_molten(color: TestColor) -> Bool { color.r > 230 and color.g > 110 }
 
 pub fn is_chalk(color: TestColor) -> Bool { color.b > 150 and color.b > color.r }
+
+pub fn point_at(tab: BrowserTab, point: Point) {
+  pixel = pixel_of(tab, point)
+  tab.point_at(css("canvas"), pixel.x, pixel.y)
+}
+
+// Presses at one point and moves to another, without letting go.
+pub fn hold(tab: BrowserTab, from: Point, to: Point) {
+  point_at(tab, from)
+  tab.pointer_down()
+  point_at(tab, to)
+}
+
+pub fn drag(tab: BrowserTab, from: Point, to: Point) {
+  hold(tab, from, to)
+  tab.pointer_up()
+}
+
+// Where an upwelling starts, and where it sat yesterday.
+pub fn start_of(number: Int, index: Int) -> Point {
+  lakes.lake(number).start.all[index].spot.point()
+}
+
+pub fn home_of(number: Int, index: Int) -> Point {
+  lakes.lake(number).yesterday.all[index].spot.point()
+}
+
+pub fn tally(tab: BrowserTab) -> Text { tab.texts(css(".tally p")).join("") }
+
+pub fn is_won(tab: BrowserTab) -> Bool { tab.is_visible("Just like yesterday") }
+
+// Whether the white heart of a loose upwelling shows at a point.
+pub fn has_upwelling(tab: BrowserTab, point: Point) -> Bool {
+  wait_for_paint()
+  color = color_at(tab, point)
+  color.r > 245 and color.g > 240 and color.b > 215
+}

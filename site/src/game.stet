@@ -1,7 +1,13 @@
-// The state of the game.
+// The state of the game, and what the player can do to it.
 import router
 import ./crust { Crust }
+import ./geometry { Point, Spot, whole_lake }
 import ./lakes { LakeNumber }
+import ./sliding { slide }
+import ./upwellings { Upwellings }
+
+// `offset` leads from the pointer to the upwelling, and `before` is what a canceled drag restores.
+data Drag { pointer: Int, index: Int, offset: Point, before: Upwellings }
 
 pub var number: LakeNumber = number_in_address() else 1
 pub live entry = lakes.entry(@number)
@@ -9,5 +15,56 @@ pub live lake = lakes.lake(@number)
 
 pub var upwellings = @lake.start
 pub live crust = Crust.over(@upwellings)
+pub live matched_count = @lake.sketch.matched_count(@crust)
+
+var drag: Drag? = none
+pub live is_dragging = @drag is not none
+
+// The upwelling that was taken hold of last.
+pub var chosen: Int? = none
+
+// Why the last thing that the player tried did nothing.
+pub var notice = ""
+
+// Sweeping through the answer doesn't count. The player has to let go there.
+pub live is_won = not @is_dragging and @lake.sketch.is_matched(@crust)
 
 fn number_in_address() -> LakeNumber? { LakeNumber.of(try router.query("lake")?.to_int()) }
+
+// Any part of a plate is a handle for its upwelling, so a finger needn't cover what it moves.
+pub fn grab(pointer: Int, point: Point) {
+  if @is_dragging or @is_won or not whole_lake.contains(point) { return }
+  index = @upwellings.owner(Spot.near(point))
+  held = @upwellings.all[index]
+  if held.is_anchored {
+    @notice = "That plate's upwelling is anchored. Move a bright one."
+    return
+  }
+
+  @notice = ""
+  @chosen = index
+  @drag = Drag { pointer, index, offset: held.spot.point() - point, before: @upwellings }
+}
+
+pub fn pull(pointer: Int, point: Point) {
+  held = drag_by(pointer) else return
+  slide(edit @upwellings, held.index, point + held.offset)
+}
+
+pub fn let_go(pointer: Int) {
+  if drag_by(pointer) is not none { @drag = none }
+}
+
+pub fn lose_pointer(pointer: Int) {
+  if drag_by(pointer) is not none { cancel_drag() }
+}
+
+pub fn cancel_drag() {
+  if @drag.take() is some(held) { @upwellings = held.before }
+}
+
+// Only the pointer that began a drag takes part in it.
+fn drag_by(pointer: Int) -> Drag? {
+  held = try @drag
+  if held.pointer == pointer { held } else { none }
+}

@@ -1,6 +1,9 @@
-// The canvas that shows the lake.
+// The canvas that shows the lake, and takes the drags.
 import browser
+import vectors { vec2 }
 import ./game
+import ./geometry { Point }
+import ./paint/shapes { extent }
 import ./paint/scene { Painter, Scene }
 
 // A larger canvas would look no sharper, and would slow the frames.
@@ -9,7 +12,21 @@ const most_pixels = 1600
 live scene = Scene { upwellings: game.upwellings, crust: game.crust, sketch: game.lake.sketch }
 
 pub view LakeView() {
-  <canvas role="img" aria-label="The lava lake" on.mount={await animate(element)}></canvas>
+  <canvas
+    role="img"
+    aria-label="The lava lake"
+    class.dragging={game.is_dragging}
+    class.won={game.is_won}
+    on.pointerdown={if event.button == 0 { game.grab(event.id, point_under(event)) }}
+    on.pointermove={game.pull(event.id, point_under(event))}
+    on.pointerup={game.let_go(event.id)}
+    on.pointercancel={game.lose_pointer(event.id)}
+    on.mount={await animate(element)}
+  ></canvas>
+}
+
+fn point_under(event: PointerEvent) -> Point {
+  vec2(event.x, event.y) * (2.0 * extent / event.width) - extent
 }
 
 fn animate(canvas: HTMLCanvasElement) {
