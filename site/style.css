@@ -9,6 +9,7 @@
   --bone: #f6ebe2;
   --ember: #ff9a3d;
   --chalk: #9fe8ff;
+  --violet: #d6beff;
   --seam: #3a2a27;
 }
 
@@ -18,6 +19,10 @@
 
 h1, h2, h3, p {
   margin: 0;
+}
+
+h1, h2, h3 {
+  font-family: var(--font-heading);
 }
 
 /* The words take a column on the left, and the lake is as large as the rest allows. */
@@ -155,6 +160,36 @@ canvas.won { cursor: default }
 .notice {
   color: var(--ember);
   font-size: 0.875rem;
+}
+
+.advice {
+  color: var(--violet);
+  font-size: 0.875rem;
+}
+
+.tools {
+  display: flex;
+  gap: 0.4rem;
+}
+
+.tools button {
+  flex: 1 1 auto;
+  min-height: 2.75rem;
+  padding-inline: 0.5rem;
+  gap: 0.35rem;
+}
+
+.tools button:not(.primary) {
+  border: 1px solid var(--seam);
+  box-shadow: none;
+  background: rgb(255 255 255 / 0.03);
+}
+
+.tools button:not(.primary, :disabled):hover { border-color: var(--ash) }
+
+.tools button[aria-pressed="true"] {
+  border-color: var(--violet);
+  color: var(--violet);
 }
 
 /* On a tall screen, the lake goes between its name and its story. */

@@ -2,6 +2,7 @@
 import ./game
 import ./lake_view { LakeView }
 import ./panel { Heading, Story, Tally }
+import ./toolbar { Toolbar }
 
 view Page() {
   <main class="game dark" on.keydown.escape={game.cancel_drag()}>
@@ -13,6 +14,7 @@ view Page() {
     <section class="play">
       <Tally/>
       <Story/>
+      <Toolbar/>
     </section>
   </main>
 }

@@ -2,6 +2,7 @@
 import router
 import ./crust { Crust }
 import ./geometry { Point, Spot, whole_lake }
+import ./guides { Guide }
 import ./lakes { LakeNumber }
 import ./sliding { slide }
 import ./upwellings { Upwellings }
@@ -28,6 +29,17 @@ pub var notice = ""
 
 // Sweeping through the answer doesn't count. The player has to let go there.
 pub live is_won = not @is_dragging and @lake.sketch.is_matched(@crust)
+
+pub var shows_guides = false
+pub live guide_lines = current_guides()
+
+fn current_guides() -> List<Guide> {
+  if @is_won { return guides.for_whole_lake(@lake.sketch, @upwellings) }
+  index = @chosen else return []
+  if @shows_guides { guides.for_upwelling(@lake.sketch, @upwellings, index) } else { [] }
+}
+
+pub fn toggle_guides() { @shows_guides = not @shows_guides }
 
 fn number_in_address() -> LakeNumber? { LakeNumber.of(try router.query("lake")?.to_int()) }
 

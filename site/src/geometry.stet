@@ -77,3 +77,13 @@ pub fn Segment.parts_outside(self, disc: Disc) -> List<Segment> {
 pub fn Segment.distance_to(self, point: Point) -> F64 {
   distance(@at(@closest_share(point).clamp(0.0, 1.0)), point)
 }
+
+// The mirror image of `point` in the segment's line.
+pub fn Segment.reflect(self, point: Point) -> Point { @at(@closest_share(point)) * 2.0 - point }
+
+pub fn Segment.has_on_right(self, point: Point) -> Bool { (@to - @from).cross(point - @from) > 0.0 }
+
+pub fn Segment.crosses(self, other: Segment) -> Bool {
+  @has_on_right(other.from) != @has_on_right(other.to)
+    and other.has_on_right(@from) != other.has_on_right(@to)
+}

@@ -9,7 +9,13 @@ import ./paint/scene { Painter, Scene }
 // A larger canvas would look no sharper, and would slow the frames.
 const most_pixels = 1600
 
-live scene = Scene { upwellings: game.upwellings, crust: game.crust, sketch: game.lake.sketch }
+live scene = Scene {
+  upwellings: game.upwellings,
+  crust: game.crust,
+  sketch: game.lake.sketch,
+  chosen: if game.is_won { none } else { game.chosen },
+  guides: game.guide_lines,
+}
 
 pub view LakeView() {
   <canvas

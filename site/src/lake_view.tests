@@ -1,5 +1,7 @@
-import test_tabs
-import ./browsing { color_at, is_chalk, is_molten, open_lake, wait_for_paint }
+import test_tabs { BrowserTab, css }
+import ./browsing {
+  color_at, is_chalk, is_molten, open_lake, drag, home_of, start_of, wait_for_paint,
+}
 import ./crust { Crust }
 import ./lakes
 
@@ -26,4 +28,27 @@ test "the sketch shows each stroke, or else each junction" {
       expect is_chalk(color_at(tab, mark))
     }
   }
+}
+
+fn is_violet(tab: BrowserTab, point: Point) -> Bool {
+  wait_for_paint()
+  color = color_at(tab, point)
+  color.b > 80 and color.b > color.g
+}
+
+test "with guides on, the anchor's reflection shows where the held upwelling belongs" {
+  tab = open_lake(1)
+  drag(tab, start_of(1, 1), home_of(1, 1) - vec2(200.0, 0.0))
+  expect not is_violet(tab, home_of(1, 1))
+  tab.click("Guides")
+  expect is_violet(tab, home_of(1, 1))
+  tab.click("Guides")
+  expect not is_violet(tab, home_of(1, 1))
+}
+
+test "a win ties the neighbors together, and tells the trick" {
+  tab = open_lake(1)
+  drag(tab, start_of(1, 1), home_of(1, 1))
+  expect is_violet(tab, home_of(1, 0).mix(home_of(1, 1), 0.3))
+  expect tab.has_text(css(".story"), "mirror images")
 }

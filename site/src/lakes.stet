@@ -5,7 +5,8 @@ pub const last_lake = 999
 
 pub type LakeNumber = Int where 1 <= it <= last_lake
 
-// `seed` picks one of the recipe's patterns. `brief` is read before the lake is matched.
+// `seed` picks one of the recipe's patterns. Those of the named lakes were chosen for patterns that
+// forgive an unsteady hand. `brief` is shown until the lake is matched.
 pub data Entry { name: Text, recipe: Recipe, seed: Int, brief: Text }
 
 pub const named_lakes: List<Entry> = [
@@ -18,67 +19,67 @@ pub const named_lakes: List<Entry> = [
   Entry {
     name: "Three Ways",
     recipe: Recipe { plates: 3, anchors: 1, style: :cracks },
-    seed: 2,
+    seed: 43,
     brief: "Crust belongs to the nearest upwelling, so one drag moves several cracks. Start beside the anchor.",
   },
   Entry {
     name: "Hall of Mirrors",
     recipe: Recipe { plates: 6, anchors: 1, style: :cracks },
-    seed: 3,
+    seed: 86,
     brief: "Each upwelling that you settle tells you where its neighbors go. Guides can show you their reflections.",
   },
   Entry {
     name: "Adrift",
     recipe: Recipe { plates: 4, anchors: 0, style: :cracks },
-    seed: 4,
+    seed: 108,
     brief: "Nothing is anchored here. Put one upwelling in each plate of the sketch, then nudge them by turns until they agree.",
   },
   Entry {
     name: "A Breath of Steam",
     recipe: Recipe { plates: 5, anchors: 1, style: :steam(1) },
-    seed: 5,
+    seed: 133,
     brief: "Steam hid part of the lake yesterday. Match the strokes that were drawn, and do as you like under the cloud.",
   },
   Entry {
     name: "Two Plumes",
     recipe: Recipe { plates: 7, anchors: 1, style: :steam(2) },
-    seed: 6,
+    seed: 95,
     brief: "A scrap of a crack is as good a mirror as the whole of it.",
   },
   Entry {
     name: "Lost Bearings",
     recipe: Recipe { plates: 5, anchors: 0, style: :steam(1) },
-    seed: 7,
+    seed: 29,
     brief: "There's steam, and no anchor. Begin with the plate that has the most strokes around it.",
   },
   Entry {
     name: "Whiteout",
     recipe: Recipe { plates: 10, anchors: 1, style: :steam(3) },
-    seed: 8,
+    seed: 50,
     brief: "Work outward from the anchor, and go around the clouds.",
   },
   Entry {
     name: "One Spark",
     recipe: Recipe { plates: 3, anchors: 1, style: :junctions },
-    seed: 9,
+    seed: 44,
     brief: "Only the brightest point was sketched. Make three cracks meet inside the ring.",
   },
   Entry {
     name: "Compass Work",
     recipe: Recipe { plates: 4, anchors: 1, style: :junctions },
-    seed: 10,
+    seed: 111,
     brief: "Two junctions share a crack, so two upwellings have to suit them both. Guides draw circles here.",
   },
   Entry {
     name: "Constellation",
     recipe: Recipe { plates: 6, anchors: 2, style: :junctions },
-    seed: 11,
+    seed: 72,
     brief: "An anchor fixes the circle around each junction of its plate. Look for where two circles cross.",
   },
   Entry {
     name: "The Long Night",
     recipe: Recipe { plates: 8, anchors: 3, style: :junctions },
-    seed: 12,
+    seed: 90,
     brief: "A handful of sparks is all that's left of yesterday. Imagine the cracks between them first.",
   },
 ]

@@ -11,7 +11,7 @@ pub view Heading() {
 // How much of the sketch is matched, as a row of lamps and in words.
 pub view Tally() {
   live total = game.lake.sketch.clues.size
-  live noun = if game.entry.recipe.style == :junctions { "junction" } else { "stroke" }
+  live noun = if shows_junctions() { "junction" } else { "stroke" }
 
   <div class="tally">
     <div class="lamps" aria-hidden="true">
@@ -25,9 +25,32 @@ pub view Story() {
   <div class="story" aria-live="polite">
     if game.is_won {
       <h3>"Just like yesterday"</h3>
+      <p>{lesson()}</p>
     } else {
       <p>{game.entry.brief}</p>
-      if not game.notice.is_empty() { <p class="notice">{game.notice}</p> }
+      if not game.notice.is_empty() {
+        <p class="notice">{game.notice}</p>
+      } else if game.shows_guides {
+        <p class="advice">{guide_advice()}</p>
+      }
     }
   </div>
+}
+
+fn shows_junctions() -> Bool { game.entry.recipe.style == :junctions }
+
+fn lesson() -> Str {
+  if shows_junctions() {
+    "The three upwellings around a junction are equally far from it, so they sit on one circle."
+  } else {
+    "Follow the violet lines. Neighbors are mirror images across the crack that they share."
+  }
+}
+
+fn guide_advice() -> Str {
+  if shows_junctions() {
+    "Hold an upwelling near a ring. Its violet circle needs three upwellings on it, and none inside."
+  } else {
+    "Hold an upwelling, and violet rings show where its neighbors' reflections fall."
+  }
 }

@@ -1,16 +1,24 @@
 // Paints one frame of the lake.
 import browser
 import ../crust { Crust }
+import ../guides { Guide }
 import ../sketch { Sketch }
 import ../upwellings { Upwellings }
 import ./chalk
 import ./lava
 import ./shapes { Pen, extent, fit }
 import ./rock
+import ./ruler
 import ./vents
 
 // All that a frame shows.
-pub data Scene { upwellings: Upwellings, crust: Crust, sketch: Sketch }
+pub data Scene {
+  upwellings: Upwellings,
+  crust: Crust,
+  sketch: Sketch,
+  chosen: Int?,
+  guides: List<Guide>,
+}
 
 pub type Painter { pen: Pen, rock: CanvasPattern, shore: OffscreenCanvas }
 
@@ -26,7 +34,8 @@ pub fn Painter.paint(self, scene: Scene, seconds: F64) {
   lava.paint(@pen, scene.crust, @rock, seconds, 1.0)
   @pen.draw_image(@shore, -extent, -extent, 2.0 * extent, 2.0 * extent)
   for cloud in scene.sketch.steam { chalk.paint_cloud(@pen, cloud, seconds) }
-  vents.paint(@pen, scene.upwellings, seconds)
+  vents.paint(@pen, scene.upwellings, scene.chosen, seconds)
+  ruler.paint(@pen, scene.guides)
 
   // The clues go on top, so that nothing can hide one.
   chalk.paint_clues(@pen, scene.sketch, scene.crust)

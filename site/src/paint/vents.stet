@@ -6,7 +6,7 @@ import ../geometry { Point }
 import ../upwellings { Upwellings }
 import ./shapes { Pen, add_polygon, fill, fill_glow, stroke, trace_circle }
 
-pub fn paint(pen: Pen, upwellings: Upwellings, seconds: F64) {
+pub fn paint(pen: Pen, upwellings: Upwellings, chosen: Int?, seconds: F64) {
   for i, upwelling in upwellings.all {
     // Each one keeps its own time, so that they don't throb together.
     own_time = seconds + F64(i) * 7.3
@@ -15,6 +15,11 @@ pub fn paint(pen: Pen, upwellings: Upwellings, seconds: F64) {
       paint_anchored(pen, center)
     } else {
       paint_loose(pen, center, own_time)
+    }
+
+    if chosen == i {
+      trace_circle(pen, center, 31.0)
+      stroke(pen, "rgb(255 244 214 / 0.85)", 2.5)
     }
   }
 }

@@ -1,0 +1,90 @@
+import random
+import vectors { vec2 }
+import ./crust { Crust }
+import ./helpers { loose_at }
+import ./lakes
+import ./maker { Lake }
+import ./sliding { slide }
+
+// Its three cracks meet at (0, 75), and one runs straight up from there.
+fn thirds() -> Crust { Crust.over(loose_at([(-100, 0), (100, 0), (0, 200)])) }
+
+fn images(upwellings: Upwellings, index: Int) -> List<Spot> {
+  for_upwelling(Sketch.of_cracks(thirds(), []), upwellings, index).filter_map(guide => {
+    :reflection(line) = guide else return none
+    Spot.near(line.to)
+  })
+}
+
+test "an upwelling is shown its neighbor's reflection, even if another in its plate is nearer" {
+  upwellings = loose_at([(-70, -150), (300, -200), (30, -190)])
+  expect images(upwellings, 1) == [Spot { x: 70, y: -150 }]
+  expect images(upwellings, 0) == [Spot { x: -30, y: -190 }]
+}
+
+test "nothing is reflected from a plate of the sketch that's still empty" {
+  expect images(loose_at([(100, 0), (200, 0)]), 0).is_empty()
+}
+
+test "a junction's circle goes through the nearest other upwelling" {
+  (sketch, upwellings) =
+    (Sketch.of_junctions(thirds()), loose_at([(0, 25), (200, 75), (0, 195), (0, -400)]))
+  [:circle(disc)] = for_upwelling(sketch, upwellings, 0) else panic("there should be one")
+  expect disc.radius.is_near(120.0, 0.01)
+  expect for_upwelling(sketch, upwellings, 3).is_empty()
+}
+
+test "in a matched lake, every guide passes through the upwelling" {
+  for number in 1..=60 {
+    lake = lakes.lake(number)
+    for i, spot in lake.yesterday.spots() {
+      shown = for_upwelling(lake.sketch, lake.yesterday, i)
+      expect not shown.is_empty()
+      for guide in shown {
+        match guide {
+          :reflection(line) | :tie(line) => expect distance(line.to, spot.point()) < 0.1
+          :circle(disc) => expect distance(disc.center, spot.point()).is_near(disc.radius, 0.1)
+        }
+      }
+    }
+  }
+}
+
+// How many drags it takes a player with an unsteady hand, who starts with each loose upwelling 60
+// from its place and keeps dragging each to the middle of its reflections.
+fn drags_to_win(lake: Lake, seed: Int) -> Int? {
+  var rng = random.new(seed), upwellings = lake.start, drags = 0
+  count = upwellings.count()
+  for turn in 0..12 * count {
+    index = turn % count
+    if upwellings.all[index].is_anchored { continue }
+    wobble = vec2(rng.normal(), rng.normal())
+    goal = if turn < 2 * count {
+      lake.yesterday.all[index].spot.point() + wobble.normalize_or_zero() * 60.0
+    } else {
+      (middle_of(for_upwelling(lake.sketch, upwellings, index)) else continue) + wobble * 2.0
+    }
+
+    slide(edit upwellings, index, goal)
+    if turn >= count { drags += 1 }
+    if lake.sketch.is_matched(Crust.over(upwellings)) { return drags }
+  }
+
+  none
+}
+
+fn middle_of(shown: [Guide]) -> Point? {
+  var sum = vec2(0.0, 0.0)
+  for guide in shown {
+    if guide is :reflection(line) { sum = sum + line.to }
+  }
+
+  if shown.is_empty() { none } else { sum / F64(shown.size) }
+}
+
+test "following the reflections wins each named lake that has strokes" {
+  for number in 1..=8 {
+    lake = lakes.lake(number)
+    for seed in 0..10 { expect drags_to_win(lake, seed) is not none }
+  }
+}
