@@ -192,6 +192,57 @@ canvas.won { cursor: default }
   color: var(--violet);
 }
 
+.lakes {
+  grid-area: lakes;
+  align-self: end;
+  display: grid;
+  gap: 0.4rem;
+  padding-block: 1rem 1.5rem;
+}
+
+.lakes > div {
+  display: grid;
+  grid-template-columns: 1fr repeat(4, 2.5rem);
+  align-items: center;
+  gap: 0.6rem;
+}
+
+.lakes span {
+  color: var(--ash);
+  font-size: 0.875rem;
+}
+
+.lakes button {
+  height: 2.5rem;
+  padding: 0;
+  border: 1px solid var(--seam);
+  border-radius: 1.25rem;
+  background: none;
+  box-shadow: none;
+  color: var(--ash);
+}
+
+.lakes button:hover { border-color: var(--ash) }
+.lakes .wander { grid-column: span 4 }
+.lakes .lake + .wander { grid-column: span 3 }
+
+/* A matched lake glows at its rim, and all over if it took no hints. */
+.lakes .mark-helped {
+  border: 2px solid var(--ember);
+  color: var(--ember);
+}
+
+.lakes .mark-unaided {
+  border: none;
+  background: radial-gradient(#ffd98a, #ff7a1a);
+  color: #2a0704;
+  font-weight: 700;
+}
+
+.lakes [aria-current="true"] {
+  box-shadow: 0 0 0 2px var(--night), 0 0 0 4px var(--bone);
+}
+
 /* On a tall screen, the lake goes between its name and its story. */
 @media (max-aspect-ratio: 1.1) {
   .game {

@@ -1,5 +1,7 @@
 // A puzzle in which the player drags the upwellings under a lava lake to match a sketch.
+import widgets/tooltips
 import ./game
+import ./lake_picker { LakePicker }
 import ./lake_view { LakeView }
 import ./panel { Heading, Story, Tally }
 import ./toolbar { Toolbar }
@@ -16,5 +18,7 @@ view Page() {
       <Story/>
       <Toolbar/>
     </section>
+    <LakePicker/>
+    <tooltips.Tooltips/>
   </main>
 }

@@ -1,20 +1,25 @@
 // The state of the game, and what the player can do to it.
 import router
+import storage
 import ./crust { Crust }
 import ./geometry { Point, Spot, whole_lake }
 import ./guides { Guide }
 import ./lakes { LakeNumber }
+import ./logbook { Attempt, Logbook }
 import ./sliding { slide }
 import ./upwellings { Upwellings }
 
 // `offset` leads from the pointer to the upwelling, and `before` is what a canceled drag restores.
 data Drag { pointer: Int, index: Int, offset: Point, before: Upwellings }
 
-pub var number: LakeNumber = number_in_address() else 1
+live slot = storage.slot("logbook", Logbook {})
+pub live book = @slot.value
+
+pub var number: LakeNumber = number_in_address() else @book.last_lake
 pub live entry = lakes.entry(@number)
 pub live lake = lakes.lake(@number)
 
-pub var upwellings = @lake.start
+pub var upwellings = @book.resume(@number, @lake).upwellings
 pub live crust = Crust.over(@upwellings)
 pub live matched_count = @lake.sketch.matched_count(@crust)
 
@@ -43,6 +48,24 @@ pub fn toggle_guides() { @shows_guides = not @shows_guides }
 
 fn number_in_address() -> LakeNumber? { LakeNumber.of(try router.query("lake")?.to_int()) }
 
+pub fn open(next: LakeNumber) {
+  @drag = none
+  @chosen = none
+  @notice = ""
+  @number = next
+  @upwellings = @book.resume(next, @lake).upwellings
+  @slot.change(it => it.last_lake = next)
+  router.replace("?lake={next}")
+}
+
+// The last lake leads back to the first.
+pub fn open_next() { open(LakeNumber.of(@number + 1) else 1) }
+
+fn save() {
+  (played, attempt, has_won) = (@number, Attempt { upwellings: @upwellings }, @is_won)
+  @slot.change(it => it.write(played, attempt, has_won))
+}
+
 // Any part of a plate is a handle for its upwelling, so a finger needn't cover what it moves.
 pub fn grab(pointer: Int, point: Point) {
   if @is_dragging or @is_won or not whole_lake.contains(point) { return }
@@ -64,7 +87,9 @@ pub fn pull(pointer: Int, point: Point) {
 }
 
 pub fn let_go(pointer: Int) {
-  if drag_by(pointer) is not none { @drag = none }
+  if drag_by(pointer) is none { return }
+  @drag = none
+  save()
 }
 
 pub fn lose_pointer(pointer: Int) {

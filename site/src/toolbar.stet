@@ -4,8 +4,14 @@ import ./game
 
 pub view Toolbar() {
   <div class="tools">
-    <button aria-pressed={game.shows_guides} on.click={game.toggle_guides()}>
-      <Icon name={icons.drafting_compass}/>"Guides"
-    </button>
+    if game.is_won {
+      <button class="primary" on.click={game.open_next()}>
+        "Next lake"<Icon name={icons.arrow_right}/>
+      </button>
+    } else {
+      <button aria-pressed={game.shows_guides} on.click={game.toggle_guides()}>
+        <Icon name={icons.drafting_compass}/>"Guides"
+      </button>
+    }
   </div>
 }

@@ -1,0 +1,52 @@
+import test_tabs { BrowserTab, css }
+import ./browsing { drag, has_upwelling, home_of, is_won, open_lake, start_of, tally }
+
+with test_tabs
+
+fn heading(tab: BrowserTab) -> List<Text> { tab.texts(css(".heading > *")) }
+
+test "a win marks its lake, and leads to the next" {
+  tab = open_lake(1)
+  drag(tab, start_of(1, 1), home_of(1, 1))
+  tab.click("Next lake")
+  expect heading(tab) == ["Lake 2", "Three Ways"] and tab.address() == "/?lake=2"
+  expect tally(tab) == "0 of 3 strokes matched"
+  expect tab.texts(css(".mark-unaided")) == ["1"] and tab.texts(css("[aria-current=true]")) == ["2"]
+  tab.click("Lake 1, First Light, matched")
+  expect is_won(tab)
+}
+
+test "a lake is as it was left, after a look at another and after a new visit" {
+  tab = open_lake(2)
+  drag(tab, start_of(2, 1), home_of(2, 1))
+  tab.click("Lake 10, Compass Work, not matched yet")
+  expect tally(tab) == "0 of 2 junctions matched"
+  tab.click("Lake 2, Three Ways, not matched yet")
+  tab.visit("/")
+  expect heading(tab) == ["Lake 2", "Three Ways"] and has_upwelling(tab, home_of(2, 1))
+}
+
+test "two tabs keep each other's wins" {
+  (first, second) = (open_lake(1), open_lake(2))
+  drag(first, start_of(1, 1), home_of(1, 1))
+  for i in 1..=2 { drag(second, start_of(2, i), home_of(2, i)) }
+  expect first.texts(css(".mark-unaided")) == ["1", "2"]
+}
+
+test "a random lake is a wild one, and its address leads back to it" {
+  tab = open_lake(1)
+  tab.click("Random lake")
+  before = heading(tab)
+  expect before[1] == "Wild Lake"
+  tab.store(:local, "logbook", none)
+  tab.reload()
+  expect heading(tab) == before
+}
+
+test "a bad address and a damaged logbook lead to the first lake" {
+  tab = open_lake(1000)
+  expect heading(tab) == ["Lake 1", "First Light"]
+  tab.store(:local, "logbook", `{"attempts":{"1":{"upwellings":{"all":[]}}}}`)
+  tab.visit("/?lake=soon")
+  expect has_upwelling(tab, start_of(1, 1))
+}
