@@ -1,9 +1,11 @@
 // The state of the game, and what the player can do to it.
 import router
 import storage
+import extra/undo
 import ./crust { Crust }
 import ./geometry { Point, Spot, whole_lake }
 import ./guides { Guide }
+import ./hints { give_hint }
 import ./lakes { LakeNumber }
 import ./logbook { Attempt, Logbook }
 import ./sliding { slide }
@@ -22,6 +24,14 @@ pub live lake = lakes.lake(@number)
 pub var upwellings = @book.resume(@number, @lake).upwellings
 pub live crust = Crust.over(@upwellings)
 pub live matched_count = @lake.sketch.matched_count(@crust)
+
+pub live is_untouched = @upwellings == @lake.start
+
+// Taking a hint back doesn't make the player forget it, so only a win clears this.
+var was_helped = @book.resume(@number, @lake).was_helped
+
+var history = undo.History<Upwellings>.new()
+pub live can_undo = @history.can_undo() and not @is_won
 
 var drag: Drag? = none
 pub live is_dragging = @drag is not none
@@ -53,7 +63,10 @@ pub fn open(next: LakeNumber) {
   @chosen = none
   @notice = ""
   @number = next
-  @upwellings = @book.resume(next, @lake).upwellings
+  attempt = @book.resume(next, @lake)
+  @upwellings = attempt.upwellings
+  @was_helped = attempt.was_helped
+  @history.clear()
   @slot.change(it => it.last_lake = next)
   router.replace("?lake={next}")
 }
@@ -61,8 +74,48 @@ pub fn open(next: LakeNumber) {
 // The last lake leads back to the first.
 pub fn open_next() { open(LakeNumber.of(@number + 1) else 1) }
 
+pub fn undo_move() {
+  if @is_dragging { return cancel_drag() }
+  if not @can_undo { return }
+  @notice = ""
+  @history.undo(edit @upwellings)
+  save()
+}
+
+pub fn take_hint() {
+  cancel_drag()
+  if @is_won { return }
+  before = copy @upwellings
+  @chosen = give_hint(edit @upwellings, @lake.yesterday) else return
+  @was_helped = true
+  @notice = "One of yesterday's upwellings sat in the white circle. It's anchored there now."
+  finish_move(before)
+}
+
+pub fn start_over() {
+  cancel_drag()
+  (before, is_replay) = (copy @upwellings, @is_won)
+  @upwellings = @lake.start
+  @chosen = none
+  @notice = ""
+  if is_replay {
+    @was_helped = false
+    @history.clear()
+    save()
+  } else {
+    finish_move(before)
+  }
+}
+
+fn finish_move(before: Upwellings) {
+  if @upwellings == before { return }
+  @history.record(before)
+  save()
+}
+
 fn save() {
-  (played, attempt, has_won) = (@number, Attempt { upwellings: @upwellings }, @is_won)
+  (played, attempt, has_won) =
+    (@number, Attempt { upwellings: @upwellings, was_helped: @was_helped }, @is_won)
   @slot.change(it => it.write(played, attempt, has_won))
 }
 
@@ -87,9 +140,9 @@ pub fn pull(pointer: Int, point: Point) {
 }
 
 pub fn let_go(pointer: Int) {
-  if drag_by(pointer) is none { return }
+  held = drag_by(pointer) else return
   @drag = none
-  save()
+  finish_move(held.before)
 }
 
 pub fn lose_pointer(pointer: Int) {

@@ -5,12 +5,22 @@ import ./game
 pub view Toolbar() {
   <div class="tools">
     if game.is_won {
-      <button class="primary" on.click={game.open_next()}>
+      <button class="primary" autofocus on.click={game.open_next()}>
         "Next lake"<Icon name={icons.arrow_right}/>
       </button>
+      <button on.click={game.start_over()}><Icon name={icons.rotate_ccw}/>"Play again"</button>
     } else {
       <button aria-pressed={game.shows_guides} on.click={game.toggle_guides()}>
         <Icon name={icons.drafting_compass}/>"Guides"
+      </button>
+      <button data-tip="Anchor one upwelling in the right place" on.click={game.take_hint()}>
+        <Icon name={icons.anchor}/>"Hint"
+      </button>
+      <button disabled={not game.can_undo} on.click={game.undo_move()}>
+        <Icon name={icons.undo_2}/>"Undo"
+      </button>
+      <button disabled={game.is_untouched} on.click={game.start_over()}>
+        <Icon name={icons.rotate_ccw}/>"Reset"
       </button>
     }
   </div>

@@ -1,0 +1,51 @@
+import test_tabs { css }
+import ./browsing { drag, has_upwelling, home_of, is_won, open_lake, start_of }
+
+with test_tabs
+
+test "Undo takes back a whole drag, and a tap isn't a move" {
+  tab = open_lake(2)
+  drag(tab, start_of(2, 1), start_of(2, 1))
+  expect tab.is_disabled("Undo") and tab.is_disabled("Reset")
+  drag(tab, start_of(2, 1), home_of(2, 1))
+  tab.click("Undo")
+  expect tab.is_disabled("Undo") and has_upwelling(tab, start_of(2, 1))
+}
+
+test "a reset can be undone, but Undo doesn't reach into another lake" {
+  tab = open_lake(2)
+  drag(tab, start_of(2, 1), home_of(2, 1))
+  tab.click("Reset")
+  expect has_upwelling(tab, start_of(2, 1))
+  tab.click("Undo")
+  expect has_upwelling(tab, home_of(2, 1))
+  tab.click("Lake 1, First Light, not matched yet")
+  expect tab.is_disabled("Undo")
+}
+
+test "hints finish a lake, which is marked for that until it's matched without them" {
+  tab = open_lake(2)
+  tab.click("Hint")
+  expect tab.has_text(css(".notice"), "anchored there now") and not is_won(tab)
+  tab.click("Hint")
+  expect is_won(tab) and tab.texts(css(".mark-helped")) == ["2"]
+  tab.click("Play again")
+  expect tab.is_disabled("Undo") and tab.texts(css(".mark-helped")) == ["2"]
+  for i in 1..=2 { drag(tab, start_of(2, i), home_of(2, i)) }
+  expect tab.texts(css(".mark-unaided")) == ["2"]
+}
+
+test "a hint still counts after a reset and a reload" {
+  tab = open_lake(2)
+  tab.click("Hint")
+  tab.click("Reset")
+  tab.reload()
+  for i in 1..=2 { drag(tab, start_of(2, i), home_of(2, i)) }
+  expect tab.texts(css(".mark-helped")) == ["2"]
+}
+
+test "a double click on the last hint doesn't skip the win" {
+  tab = open_lake(1)
+  tab.double_click("Hint")
+  expect is_won(tab)
+}
