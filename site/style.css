@@ -34,7 +34,8 @@ h1, h2, h3 {
     "header stage" auto
     "heading stage" 1fr
     "play stage" auto
-    "lakes stage" 1fr / var(--side) var(--lake);
+    ". stage" 1fr
+    "lakes stage" auto / var(--side) var(--lake);
   justify-content: space-evenly;
   min-height: 100dvh;
   overflow: clip;
@@ -242,6 +243,25 @@ canvas.won { cursor: default }
 .lakes [aria-current="true"] {
   box-shadow: 0 0 0 2px var(--night), 0 0 0 4px var(--bone);
 }
+
+.help {
+  max-width: min(34rem, 100vw - 2rem);
+  border: 1px solid var(--seam);
+  background: #17100f;
+  color: var(--bone);
+  font-size: 0.95rem;
+  line-height: 1.5;
+}
+
+.help h2, .help h3 {
+  color: var(--ember);
+  font-size: 1.5rem;
+  font-weight: 400;
+  outline: none;
+}
+
+.help h3 { font-size: 1.2rem }
+.help > * + * { margin: 0.75rem 0 0 }
 
 /* On a tall screen, the lake goes between its name and its story. */
 @media (max-aspect-ratio: 1.1) {

@@ -1,15 +1,17 @@
 // A puzzle in which the player drags the upwellings under a lava lake to match a sketch.
 import widgets/tooltips
-import ./game
+import ./help { Help }
+import ./keys
 import ./lake_picker { LakePicker }
 import ./lake_view { LakeView }
 import ./panel { Heading, Story, Tally }
 import ./toolbar { Toolbar }
 
 view Page() {
-  <main class="game dark" on.keydown.escape={game.cancel_drag()}>
+  <main class="game dark" on.keydown={keys.press(event)}>
     <header>
       <h1>"Plates on a Lava Lake"</h1>
+      <Help/>
     </header>
     <Heading/>
     <div class="stage"><LakeView/></div>

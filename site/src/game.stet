@@ -33,6 +33,9 @@ var was_helped = @book.resume(@number, @lake).was_helped
 var history = undo.History<Upwellings>.new()
 pub live can_undo = @history.can_undo() and not @is_won
 
+// A run of nudges to one upwelling is undone as one move.
+var last_nudged: Int? = none
+
 var drag: Drag? = none
 pub live is_dragging = @drag is not none
 
@@ -66,7 +69,7 @@ pub fn open(next: LakeNumber) {
   attempt = @book.resume(next, @lake)
   @upwellings = attempt.upwellings
   @was_helped = attempt.was_helped
-  @history.clear()
+  forget_moves()
   @slot.change(it => it.last_lake = next)
   router.replace("?lake={next}")
 }
@@ -79,6 +82,7 @@ pub fn undo_move() {
   if not @can_undo { return }
   @notice = ""
   @history.undo(edit @upwellings)
+  @last_nudged = none
   save()
 }
 
@@ -100,16 +104,22 @@ pub fn start_over() {
   @notice = ""
   if is_replay {
     @was_helped = false
-    @history.clear()
+    forget_moves()
     save()
   } else {
     finish_move(before)
   }
 }
 
+fn forget_moves() {
+  @history.clear()
+  @last_nudged = none
+}
+
 fn finish_move(before: Upwellings) {
   if @upwellings == before { return }
   @history.record(before)
+  @last_nudged = none
   save()
 }
 
@@ -124,14 +134,36 @@ pub fn grab(pointer: Int, point: Point) {
   if @is_dragging or @is_won or not whole_lake.contains(point) { return }
   index = @upwellings.owner(Spot.near(point))
   held = @upwellings.all[index]
-  if held.is_anchored {
-    @notice = "That plate's upwelling is anchored. Move a bright one."
-    return
-  }
-
-  @notice = ""
-  @chosen = index
+  if not try_to_choose(index) { return }
   @drag = Drag { pointer, index, offset: held.spot.point() - point, before: @upwellings }
+}
+
+fn try_to_choose(index: Int) -> Bool {
+  is_loose = not @upwellings.all[index].is_anchored
+  @notice = if is_loose { "" } else { "That plate's upwelling is anchored. Move a bright one." }
+  if is_loose { @chosen = index }
+  is_loose
+}
+
+pub fn choose_next() {
+  if @is_dragging or @is_won { return }
+  count = @upwellings.count()
+  for step in 1..=count {
+    if try_to_choose(((@chosen else -1) + step) % count) { return }
+  }
+}
+
+pub fn nudge(step: Point) {
+  index = @chosen else return
+  if @is_dragging or @is_won or not try_to_choose(index) { return }
+  before = copy @upwellings
+  slide(edit @upwellings, index, before.all[index].spot.point() + step)
+  if @last_nudged == index {
+    save()
+  } else if @upwellings != before {
+    finish_move(before)
+    @last_nudged = index
+  }
 }
 
 pub fn pull(pointer: Int, point: Point) {

@@ -1,0 +1,65 @@
+import test_tabs { BrowserTab, css }
+import ./browsing { has_upwelling, hold, home_of, is_won, open_lake, start_of }
+
+with test_tabs
+
+fn press_often(tab: BrowserTab, key: Str, times: Int) {
+  for _ in 0..times { tab.press(key) }
+}
+
+test "a lake can be won by keys alone" {
+  // The loose upwelling has to go 476 to the right and 181 up.
+  tab = open_lake(1)
+  tab.press("n")
+  press_often(tab, "shift+right", 19)
+  press_often(tab, "shift+up", 7)
+  expect not is_won(tab)
+  press_often(tab, "up", 2)
+  press_often(tab, "right", 3)
+  expect is_won(tab)
+  tab.press("enter")
+  expect tab.address() == "/?lake=2"
+}
+
+test "N passes over the anchor, and a run of nudges is undone at once" {
+  tab = open_lake(2)
+  press_often(tab, "n", 3)
+  press_often(tab, "shift+down", 2)
+  tab.press("n")
+  tab.press("shift+left")
+  expect has_upwelling(tab, start_of(2, 2) - vec2(24.0, 0.0))
+  tab.press("ctrl+z")
+  expect has_upwelling(tab, start_of(2, 1) + vec2(0.0, 48.0)) and has_upwelling(tab, start_of(2, 2))
+  tab.press("ctrl+z")
+  expect has_upwelling(tab, start_of(2, 1)) and tab.is_disabled("Undo")
+}
+
+test "a held H gives one hint, and the arrows can't move what it anchored" {
+  tab = open_lake(2)
+  tab.key_down("h")
+  tab.key_repeat("h")
+  tab.key_up("h")
+  expect not is_won(tab)
+  tab.press("shift+left")
+  expect tab.has_text(css(".notice"), "Move a bright one")
+  tab.press("h")
+  expect is_won(tab)
+}
+
+test "a hint in the middle of a drag ends the drag" {
+  tab = open_lake(3)
+  hold(tab, start_of(3, 1), home_of(3, 1))
+  tab.press("h")
+  tab.pointer_up()
+  tab.press("ctrl+z")
+  expect tab.is_disabled("Undo") and tab.is_disabled("Reset")
+}
+
+test "keys don't reach the lake while the help is open" {
+  tab = open_lake(1)
+  tab.click("How to play")
+  expect tab.is_visible("Choose the next upwelling")
+  tab.press("h")
+  tab.click("Back to the lake")
+  expect not is_won(tab) and not tab.is_visible("Choose the next upwelling")
+}
