@@ -3,10 +3,11 @@ import test_tabs { BrowserTab, TestColor, css, open_blank_tab, wait }
 import ./geometry { Point }
 import ./lakes
 
-// Painting is slow without a GPU, so the tests ask for few frames.
+// Painting is slow without a GPU, so the tests ask for few frames and for lava that holds still.
 pub fn open_lake(number: Int) -> BrowserTab {
   tab = open_blank_tab()
   tab.set_frame_rate(10)
+  tab.set_reduced_motion(true)
   tab.visit("/?lake={number}")
   tab
 }

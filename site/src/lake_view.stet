@@ -4,6 +4,7 @@ import vectors { vec2 }
 import ./game
 import ./geometry { Point }
 import ./paint/shapes { extent }
+import ./paint/flare
 import ./paint/scene { Painter, Scene }
 
 // A larger canvas would look no sharper, and would slow the frames.
@@ -37,17 +38,27 @@ fn point_under(event: PointerEvent) -> Point {
 
 fn animate(canvas: HTMLCanvasElement) {
   painter = Painter.on(canvas) else return
+  var won_at: F64? = none, still: Scene? = none
   loop {
-    now = await Window.next_frame()
-    match_screen(canvas)
-    painter.paint(@scene, now / 1000.0)
+    seconds = (await Window.next_frame()) / 1000.0
+    won_at = if game.is_won { won_at else seconds } else { none }
+    was_wiped = match_screen(canvas)
+    if not Window.matches_media("(prefers-reduced-motion: reduce)") {
+      painter.paint(@scene, seconds, won_at.map(start => seconds - start))
+      still = none
+    } else if was_wiped or still != @scene {
+      // The lava holds still, and a win skips to the end of its flare.
+      painter.paint(@scene, 0.0, won_at.map(_ => flare.duration))
+      still = @scene
+    }
   }
 }
 
-// Gives the canvas one pixel for each of the screen's.
-fn match_screen(canvas: HTMLCanvasElement) {
+// Gives the canvas one pixel for each of the screen's. Returns true if that changed its size.
+fn match_screen(canvas: HTMLCanvasElement) -> Bool {
   size = (F64(canvas.client_width) * window.device_pixel_ratio).to_int_clamped(1, most_pixels)
-  if canvas.width == size and canvas.height == size { return }
+  if canvas.width == size and canvas.height == size { return false }
   canvas.width = size
   canvas.height = size
+  true
 }

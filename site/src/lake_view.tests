@@ -1,4 +1,4 @@
-import test_tabs { BrowserTab, css }
+import test_tabs { BrowserTab, TestColor, css, wait }
 import ./browsing {
   color_at, is_chalk, is_molten, open_lake, drag, home_of, start_of, wait_for_paint,
 }
@@ -51,4 +51,28 @@ test "a win ties the neighbors together, and tells the trick" {
   drag(tab, start_of(1, 1), home_of(1, 1))
   expect is_violet(tab, home_of(1, 0).mix(home_of(1, 1), 0.3))
   expect tab.has_text(css(".story"), "mirror images")
+}
+
+// The colors at some points beside the crack of lake 1, once it's matched.
+fn crack_side(tab: BrowserTab) -> List<TestColor> {
+  middle = home_of(1, 0).mix(home_of(1, 1), 0.5)
+  List.filled_by(4, step => color_at(tab, middle + vec2(-100.0 * F64(step + 1), 14.0)))
+}
+
+test "a win flares up and dies down, unless the player prefers less motion" {
+  set_time_limit(120s)
+  tab = open_lake(1)
+  drag(tab, start_of(1, 1), home_of(1, 1))
+  wait_for_paint()
+  calm = crack_side(tab)
+  wait(400ms)
+  expect crack_side(tab) == calm
+  tab.click("Play again")
+  tab.set_reduced_motion(false)
+  drag(tab, start_of(1, 1), home_of(1, 1))
+  wait(500ms)
+  flaring = crack_side(tab).sum(color => color.r)
+  tab.set_frame_rate(2)
+  wait(4s)
+  expect crack_side(tab).sum(color => color.r) < flaring
 }
