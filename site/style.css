@@ -50,6 +50,8 @@ h1, h2, h3 {
   padding-block: 1.5rem 1rem;
 }
 
+.game > header > button { background: none }
+
 h1 {
   flex: 1;
   color: var(--ember);

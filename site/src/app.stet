@@ -5,12 +5,22 @@ import ./keys
 import ./lake_picker { LakePicker }
 import ./lake_view { LakeView }
 import ./panel { Heading, Story, Tally }
+import ./sound { SoundButton }
 import ./toolbar { Toolbar }
 
 view Page() {
-  <main class="game dark" on.keydown={keys.press(event)}>
+  <main
+    class="game dark"
+    on.keydown={
+      keys.press(event)
+      sound.wake()
+    }
+    on.pointerdown={if not event.touch { sound.wake() }}
+    on.pointerup={sound.wake()}
+  >
     <header>
       <h1>"Plates on a Lava Lake"</h1>
+      <SoundButton/>
       <Help/>
     </header>
     <Heading/>

@@ -1,0 +1,72 @@
+// Chimes for each clue that's matched, and a chord for a win.
+import browser
+import icons { Icon }
+import storage
+import ./game
+
+// These are semitones above the lowest note. They're pentatonic, so any run of them sounds well.
+const scale = [0, 2, 4, 7, 9, 12, 14, 16, 19, 21, 24]
+const lowest_hertz = 220.0
+
+live is_on = storage.slot("sound", true)
+var audio: AudioContext? = none
+
+pub view SoundButton() {
+  <button
+    class="ghost icon"
+    aria-label="Sound"
+    data-tip="Sound"
+    aria-pressed={@is_on.value}
+    on.click={@is_on.set(not @is_on.value)}
+  >
+    <Icon name={if @is_on.value { icons.volume_2 } else { icons.volume_x }}/>
+  </button>
+}
+
+// A browser allows sound only once the player has pressed something, so each press calls this. A
+// finger counts only when it lifts.
+pub action wake() {
+  overlap if running
+
+  if not @is_on.value or not window.supports("AudioContext") { return }
+  context = @audio else AudioContext()
+  @audio = context
+
+  // If the browser refuses, the game goes on in silence.
+  if context.state != :running {
+    await context.resume() catch _ { return }
+  }
+}
+
+task chime {
+  loop {
+    (number, matched, was_won) = (game.number, game.matched_count, game.is_won)
+    await until game.number != number or game.matched_count != matched or game.is_won != was_won
+    if game.number != number { continue }
+    if game.is_won {
+      for i, step in [0, 3, 5, 7, 8, 10] { ring(step, 0.09 * F64(i), 2.4) }
+    } else if game.matched_count > matched {
+      // The pitch climbs as the sketch fills.
+      ring(game.matched_count * (scale.size - 1) / game.lake.sketch.clues.size, 0.0, 0.6)
+    }
+  }
+}
+
+fn ring(step: Int, delay: F64, length: F64) {
+  context = @audio else return
+  if not @is_on.value or context.state != :running { return }
+  start = context.current_time + delay
+  tone = OscillatorNode(
+    context,
+    frequency: lowest_hertz * (F64(scale[step]) / 12.0).exp2(),
+    type: :triangle,
+  )
+  volume = GainNode(context)
+  volume.gain.set_value_at_time(0.0, start)
+  volume.gain.linear_ramp_to_value_at_time(0.1, start + 0.012)
+  volume.gain.exponential_ramp_to_value_at_time(0.001, start + length)
+  tone.connect(volume)
+  volume.connect(context.destination)
+  tone.start(start)
+  tone.stop(start + length)
+}
