@@ -3,7 +3,7 @@ import browser
 import vectors { vec2 }
 import ./game
 import ./geometry { Point }
-import ./paint/shapes { extent }
+import ./paint/shapes { extent, resize }
 import ./paint/flare
 import ./paint/scene { Painter, Scene }
 
@@ -37,12 +37,12 @@ fn point_under(event: PointerEvent) -> Point {
 }
 
 fn animate(canvas: HTMLCanvasElement) {
-  painter = Painter.on(canvas) else return
+  var painter = Painter.on(canvas) else return
   var won_at: F64? = none, still: Scene? = none
   loop {
     seconds = (await Window.next_frame()) / 1000.0
     won_at = if game.is_won { won_at else seconds } else { none }
-    was_wiped = match_screen(canvas)
+    was_wiped = resize(canvas, pixels_across(canvas))
     if not Window.matches_media("(prefers-reduced-motion: reduce)") {
       painter.paint(@scene, seconds, won_at.map(start => seconds - start))
       still = none
@@ -54,11 +54,7 @@ fn animate(canvas: HTMLCanvasElement) {
   }
 }
 
-// Gives the canvas one pixel for each of the screen's. Returns true if that changed its size.
-fn match_screen(canvas: HTMLCanvasElement) -> Bool {
-  size = (F64(canvas.client_width) * window.device_pixel_ratio).to_int_clamped(1, most_pixels)
-  if canvas.width == size and canvas.height == size { return false }
-  canvas.width = size
-  canvas.height = size
-  true
+// How many of the screen's own pixels there are across the canvas.
+fn pixels_across(canvas: HTMLCanvasElement) -> Int {
+  (F64(canvas.client_width) * window.device_pixel_ratio).to_int_clamped(1, most_pixels)
 }

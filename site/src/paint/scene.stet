@@ -1,13 +1,14 @@
 // Paints one frame of the lake.
 import browser
-import ../crust { Crust }
+import ../crust { Crust, Plate }
 import ../guides { Guide }
 import ../sketch { Sketch }
 import ../upwellings { Upwellings }
 import ./chalk
+import ./cracks
 import ./flare
 import ./lava
-import ./shapes { Pen, extent, fit }
+import ./shapes { Pen, clear, extent, resize }
 import ./rock
 import ./ruler
 import ./vents
@@ -21,20 +22,45 @@ pub data Scene {
   guides: List<Guide>,
 }
 
-pub type Painter { pen: Pen, rock: CanvasPattern, shore: OffscreenCanvas }
+// The plates and the shore cost the most to paint and seldom change, so they're kept in `bed`.
+pub type Painter {
+  pen: Pen,
+  bed: Pen,
+  bed_shows: Bed? = none,
+  rock: CanvasPattern,
+  shore: OffscreenCanvas,
+}
+
+data Bed { plates: List<Plate>, heat: F64, size: Int }
 
 // Returns none if the browser won't draw on this canvas.
 pub fn Painter.on(canvas: HTMLCanvasElement) -> Painter? {
   pen = try canvas.get_context("2d")
-  Painter { pen, rock: try pen.create_pattern(rock.crust_tile(), "repeat"), shore: rock.shore() }
+  bed = try document.create_element("canvas").get_context("2d")
+  Painter {
+    pen,
+    bed,
+    rock: try bed.create_pattern(rock.crust_tile(), "repeat"),
+    shore: rock.shore(),
+  }
+}
+
+fn Painter.make_bed(edit self, wanted: Bed) {
+  if @bed_shows == wanted { return }
+  resize(@bed.canvas, wanted.size)
+  clear(@bed)
+  lava.paint_plates(@bed, wanted.plates, @rock, wanted.heat)
+  @bed.draw_image(@shore, -extent, -extent, 2.0 * extent, 2.0 * extent)
+  @bed_shows = wanted
 }
 
 // `seconds` drives the lava's own motion, and `since_win` the flare that follows a win.
-pub fn Painter.paint(self, scene: Scene, seconds: F64, since_win: F64?) {
-  fit(@pen)
-  @pen.clear_rect(-extent, -extent, 2.0 * extent, 2.0 * extent)
-  lava.paint(@pen, scene.crust, @rock, seconds, since_win.map(flare.heat) else 1.0)
-  @pen.draw_image(@shore, -extent, -extent, 2.0 * extent, 2.0 * extent)
+pub fn Painter.paint(edit self, scene: Scene, seconds: F64, since_win: F64?) {
+  heat = since_win.map(flare.heat) else 1.0
+  @make_bed(Bed { plates: scene.crust.plates, heat, size: @pen.canvas.width })
+  clear(@pen)
+  @pen.draw_image(@bed.canvas, -extent, -extent, 2.0 * extent, 2.0 * extent)
+  cracks.paint(@pen, scene.crust.cracks, seconds, heat)
 
   // Once the sketch is matched, it and its steam fade away and leave the lake to be admired.
   sketch_opacity = 1.0 - (since_win else 0.0).clamp(0.0, 1.0)

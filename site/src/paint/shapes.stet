@@ -8,10 +8,19 @@ pub type Pen = CanvasRenderingContext2D
 // The canvas shows this far from the lake's center, in each direction.
 pub const extent = 540.0
 
-// Makes the pen draw in the lake's units, whatever the size of its canvas.
-pub fn fit(pen: Pen) {
+// Returns true if the size has changed, which wipes the canvas.
+pub fn resize(canvas: HTMLCanvasElement, size: Int) -> ignorable Bool {
+  if canvas.width == size and canvas.height == size { return false }
+  canvas.width = size
+  canvas.height = size
+  true
+}
+
+// Wipes the canvas, and makes the pen draw in the lake's units.
+pub fn clear(pen: Pen) {
   middle = F64(pen.canvas.width) / 2.0
   pen.set_transform(middle / extent, 0, 0, middle / extent, middle, middle)
+  pen.clear_rect(-extent, -extent, 2.0 * extent, 2.0 * extent)
   pen.line_cap = :round
   pen.line_join = :round
 }
