@@ -46,10 +46,13 @@ test "with guides on, the anchor's reflection shows where the held upwelling bel
   expect not is_violet(tab, home_of(1, 1))
 }
 
-test "a win ties the neighbors together, and tells the trick" {
+test "a win ties the neighbors together, and the second lake tells the trick" {
   tab = open_lake(1)
   drag(tab, start_of(1, 1), home_of(1, 1))
   expect is_violet(tab, home_of(1, 0).mix(home_of(1, 1), 0.3))
+  expect not tab.has_text(css(".story"), "mirror images")
+  tab.click("Next lake")
+  for i in 1..=2 { drag(tab, start_of(2, i), home_of(2, i)) }
   expect tab.has_text(css(".story"), "mirror images")
 }
 

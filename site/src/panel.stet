@@ -25,7 +25,7 @@ pub view Story() {
   <div class="story" aria-live="polite">
     if game.is_won {
       <h3>"Just like yesterday"</h3>
-      <p>{lesson()}</p>
+      <p>{game.entry.lesson}</p>
     } else {
       <p>{game.entry.brief}</p>
       if not game.notice.is_empty() {
@@ -38,14 +38,6 @@ pub view Story() {
 }
 
 fn shows_junctions() -> Bool { game.entry.recipe.style == :junctions }
-
-fn lesson() -> Str {
-  if shows_junctions() {
-    "The three upwellings around a junction are equally far from it, so they sit on one circle."
-  } else {
-    "Follow the violet lines. Neighbors are mirror images across the crack that they share."
-  }
-}
 
 fn guide_advice() -> Str {
   if shows_junctions() {
