@@ -39,6 +39,7 @@ h1, h2, h3 {
   justify-content: space-evenly;
   min-height: 100dvh;
   overflow: clip;
+  outline: none;
   background: var(--night);
   color: var(--bone);
 }
@@ -80,9 +81,9 @@ h1 {
 
 .stage {
   grid-area: stage;
-  align-self: center;
-  position: relative;
-  isolation: isolate;
+  align-self: start;
+  position: sticky;
+  top: calc((100dvh - var(--lake)) / 2);
 }
 
 /* The lake lights up the night around it. */
@@ -110,6 +111,8 @@ canvas {
 
 canvas.dragging { cursor: grabbing }
 canvas.won { cursor: default }
+
+.game > header, .heading, .play, .lakes { z-index: 1 }
 
 .play {
   grid-area: play;
@@ -266,7 +269,7 @@ canvas.won { cursor: default }
 .help > * + * { margin: 0.75rem 0 0 }
 
 /* On a tall screen, the lake goes between its name and its story. */
-@media (max-aspect-ratio: 1.1) {
+@media (max-aspect-ratio: 11 / 10), (max-width: 38rem) {
   .game {
     --lake: min(106vw, 66dvh);
     grid-template: "header" "heading" "stage" "play" "lakes" 1fr / minmax(0, 34rem);
@@ -277,11 +280,18 @@ canvas.won { cursor: default }
   .heading h2 { font-size: 1.75rem }
 
   .stage {
+    position: relative;
+    top: 0;
     display: flex;
     justify-content: center;
   }
 
   canvas { flex: none }
   .play { padding-top: 0 }
-  .story { min-height: 0 }
+
+  /* The story goes last, so that it can grow without moving the buttons. */
+  .story {
+    order: 1;
+    min-height: 4.5rem;
+  }
 }

@@ -1,0 +1,37 @@
+import test_tabs { css }
+import ./browsing { drag, home_of, is_won, open_lake, start_of }
+
+with test_tabs
+
+test "on a phone, the lake and its buttons fit, and a notice doesn't move them" {
+  tab = open_lake(1)
+  tab.resize(360, 700, pixel_ratio: 2.0)
+  expect not tab.overflows_horizontally(css("html"))
+    and not tab.overflows_horizontally(css(".tools"))
+  tools = tab.bounding_box(css(".tools"))
+  expect tools.y + tools.height < 700.0
+  drag(tab, start_of(1, 0), home_of(1, 1))
+  expect tab.is_visible(css(".notice")) and tab.bounding_box(css(".tools")) == tools
+  drag(tab, start_of(1, 1), home_of(1, 1))
+  expect is_won(tab)
+}
+
+test "on a phone that's turned sideways, the whole lake stays in view" {
+  tab = open_lake(1)
+  tab.resize(800, 360)
+  tab.click("Lake 12, The Long Night, not matched yet")
+  lake = tab.bounding_box(css("canvas"))
+  expect lake.y >= 0.0 and lake.y + lake.height <= 360.0
+}
+
+test "the game goes on when nothing can be saved" {
+  tab = open_lake(1)
+  tab.set_storage_full(true)
+  drag(tab, start_of(1, 1), home_of(1, 1))
+  expect is_won(tab)
+}
+
+test "random presses break nothing" {
+  set_time_limit(180s)
+  open_lake(5).run_random_steps(40)
+}
