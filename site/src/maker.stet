@@ -31,7 +31,7 @@ pub type Lake {
   claim every clue in @sketch.clues {
     if clue is :stroke(line) { line.length() >= shortest_crack }
   }
-  // It can be won with the upwellings that the player is given, and isn't won already.
+  // Some layout of as many upwellings as the player has wins it, and the first layout doesn't.
   claim @sketch.is_matched(Crust.over(@yesterday)) and @start.all.size == @yesterday.all.size
   claim not @sketch.is_matched(Crust.over(@start))
 

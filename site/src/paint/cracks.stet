@@ -8,6 +8,9 @@ import ./shapes { Pen, add_polygon, fill }
 const wander = Noise { grid_spacing: 34.0, octaves: 2, seed: 4 }
 const pulse = Noise { grid_spacing: 70.0, octaves: 2, seed: 5 }
 
+// How far a crack runs on past the shore, as it thins to nothing.
+const overrun = 14.0
+
 // A point on a crack, and the way from there to the crack's edge.
 data Rib { middle: Point, across: Point }
 
@@ -29,7 +32,8 @@ fn ribs_of(crack: Segment, seconds: F64) -> List<Rib> {
     point = line.at(F64(step) / F64(steps))
     drift = vec2(wander.sample(point.x, point.y), wander.sample(point.y, -point.x))
     width = 1.0 + 0.7 * pulse.sample_3d(point.x, point.y, seconds * 22.0)
-    Rib { middle: point + drift * 2.6, across: across * width }
+    taper = ((whole_lake.radius + overrun - point.length()) / 20.0).clamp(0.0, 1.0)
+    Rib { middle: point + drift * 2.6, across: across * (width * taper) }
   })
 }
 
@@ -38,8 +42,8 @@ fn outline(ribs: [Rib], half_width: F64) -> List<Point> {
     + ribs.reversed().map(rib => rib.middle - rib.across * half_width)
 }
 
-// Carries an end that's at the shore on under the boulders.
+// Carries an end that's at the shore on into the boulders.
 fn to_boulders(end: Point, other_end: Point) -> Point {
   if end.length() < whole_lake.radius - 0.5 { return end }
-  end + (end - other_end).normalize_or_zero() * 14.0
+  end + (end - other_end).normalize_or_zero() * overrun
 }
