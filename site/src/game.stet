@@ -42,7 +42,7 @@ pub live is_dragging = @drag is not none
 // The upwelling that was taken hold of last.
 pub var chosen: Int? = none
 
-// Why the last thing that the player tried did nothing.
+// A word about the player's last move, such as why it did nothing.
 pub var notice = ""
 
 // Sweeping through the answer doesn't count. The player has to let go there.
@@ -57,7 +57,10 @@ fn current_guides() -> List<Guide> {
   if @shows_guides { guides.for_upwelling(@lake.sketch, @upwellings, index) } else { [] }
 }
 
-pub fn toggle_guides() { @shows_guides = not @shows_guides }
+pub fn toggle_guides() {
+  @shows_guides = not @shows_guides
+  @notice = ""
+}
 
 fn number_in_address() -> LakeNumber? { LakeNumber.of(try router.query("lake")?.to_int()) }
 
@@ -111,31 +114,38 @@ pub fn start_over() {
   }
 }
 
-fn forget_moves() {
-  @history.clear()
-  @last_nudged = none
-}
-
-fn finish_move(before: Upwellings) {
-  if @upwellings == before { return }
-  @history.record(before)
-  @last_nudged = none
-  save()
-}
-
-fn save() {
-  (played, attempt, has_won) =
-    (@number, Attempt { upwellings: @upwellings, was_helped: @was_helped }, @is_won)
-  @slot.change(it => it.write(played, attempt, has_won))
-}
-
 // Any part of a plate is a handle for its upwelling, so a finger needn't cover what it moves.
 pub fn grab(pointer: Int, point: Point) {
   if @is_dragging or @is_won or not whole_lake.contains(point) { return }
   index = @upwellings.owner(Spot.near(point))
-  held = @upwellings.all[index]
   if not try_to_choose(index) { return }
-  @drag = Drag { pointer, index, offset: held.spot.point() - point, before: @upwellings }
+  offset = @upwellings.all[index].spot.point() - point
+  @drag = Drag { pointer, index, offset, before: @upwellings }
+}
+
+pub fn pull(pointer: Int, point: Point) {
+  held = drag_by(pointer) else return
+  slide(edit @upwellings, held.index, point + held.offset)
+}
+
+pub fn let_go(pointer: Int) {
+  held = drag_by(pointer) else return
+  @drag = none
+  finish_move(held.before)
+}
+
+pub fn lose_pointer(pointer: Int) {
+  if drag_by(pointer) is not none { cancel_drag() }
+}
+
+pub fn cancel_drag() {
+  if @drag.take() is some(held) { @upwellings = held.before }
+}
+
+// Only the pointer that began a drag takes part in it.
+fn drag_by(pointer: Int) -> Drag? {
+  held = try @drag
+  if held.pointer == pointer { held } else { none }
 }
 
 fn try_to_choose(index: Int) -> Bool {
@@ -166,27 +176,20 @@ pub fn nudge(step: Point) {
   }
 }
 
-pub fn pull(pointer: Int, point: Point) {
-  held = drag_by(pointer) else return
-  slide(edit @upwellings, held.index, point + held.offset)
+fn forget_moves() {
+  @history.clear()
+  @last_nudged = none
 }
 
-pub fn let_go(pointer: Int) {
-  held = drag_by(pointer) else return
-  @drag = none
-  finish_move(held.before)
+fn finish_move(before: Upwellings) {
+  if @upwellings == before { return }
+  @history.record(before)
+  @last_nudged = none
+  save()
 }
 
-pub fn lose_pointer(pointer: Int) {
-  if drag_by(pointer) is not none { cancel_drag() }
-}
-
-pub fn cancel_drag() {
-  if @drag.take() is some(held) { @upwellings = held.before }
-}
-
-// Only the pointer that began a drag takes part in it.
-fn drag_by(pointer: Int) -> Drag? {
-  held = try @drag
-  if held.pointer == pointer { held } else { none }
+fn save() {
+  (played, attempt, has_won) =
+    (@number, Attempt { upwellings: @upwellings, was_helped: @was_helped }, @is_won)
+  @slot.change(it => it.write(played, attempt, has_won))
 }

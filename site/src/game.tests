@@ -4,6 +4,7 @@ import ./browsing {
   color_at, drag, has_upwelling, hold, home_of, is_chalk, is_won, open_lake, pixel_of, start_of,
   tally, wait_for_paint,
 }
+import ./geometry { distance }
 
 with test_tabs
 
@@ -35,6 +36,19 @@ test "it doesn't matter which upwelling goes where" {
   drag(tab, start_of(2, 2), home_of(2, 1))
   expect is_won(tab) and tally(tab) == "3 of 3 strokes matched"
   expect tab.count(css(".lamps .lit")) == 3
+}
+
+test "a junction is won by a layout that's nothing like yesterday's" {
+  tab = open_lake(9)
+  center = lakes.lake(9).sketch.clues[0].middle()
+  for (index, turn) in [(1, 0.6), (2, -0.6)] {
+    // This is a little way from the anchor, along its circle around the junction.
+    place = center + (home_of(9, 0) - center).rotate(vec2(turn.cos(), turn.sin()))
+    expect [1, 2].all(other => distance(place, home_of(9, other)) > 100.0)
+    drag(tab, start_of(9, index), place)
+  }
+
+  expect is_won(tab) and tally(tab) == "1 of 1 junction matched"
 }
 
 test "a matched stroke turns solid" {

@@ -30,6 +30,12 @@ test "the sketch shows each stroke, or else each junction" {
   }
 }
 
+test "steam shows where the sketch has a gap" {
+  tab = open_lake(6)
+  wait_for_paint()
+  for cloud in lakes.lake(6).sketch.steam { expect color_at(tab, cloud.center).b > 70 }
+}
+
 fn is_violet(tab: BrowserTab, point: Point) -> Bool {
   wait_for_paint()
   color = color_at(tab, point)
