@@ -18,7 +18,7 @@ test "a lake can be won by keys alone" {
   press_often(tab, "right", 3)
   expect is_won(tab)
   tab.press("enter")
-  expect tab.address() == "/?lake=2"
+  expect tab.address() == "/?lake=2" and tab.texts(css(".mark-unaided")) == ["1"]
 }
 
 test "N passes over the anchor, and a run of nudges is undone at once" {

@@ -18,6 +18,17 @@ test "the lake shows each upwelling and crack, with dark crust between them" {
   }
 }
 
+test "the plates follow a drag, so the rock cools where a crack has left" {
+  tab = open_lake(1)
+  [crack] = Crust.over(lakes.lake(1).start).cracks else panic("there should be one crack")
+  beside = crack.at(0.75) + vec2(11.0, 0.0)
+  wait_for_paint()
+  expect color_at(tab, beside).r > 100
+  drag(tab, start_of(1, 1), vec2(154.0, -150.0))
+  wait_for_paint()
+  expect color_at(tab, beside).r < 70
+}
+
 test "the sketch shows each stroke, or else each junction" {
   for number in [5, 10] {
     tab = open_lake(number)

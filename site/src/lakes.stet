@@ -69,7 +69,7 @@ pub const named_lakes: List<Entry> = [
   Entry {
     name: "One Spark",
     recipe: Recipe { plates: 3, anchors: 1, style: :junctions },
-    seed: 44,
+    seed: 12,
     brief: "Only the brightest point was sketched. Make three cracks meet inside the ring.",
     lesson: "The three upwellings around a junction are equally far from it, so they sit on one circle.",
   },

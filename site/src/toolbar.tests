@@ -44,6 +44,14 @@ test "a hint still counts after a reset and a reload" {
   expect tab.texts(css(".mark-helped")) == ["2"]
 }
 
+test "a hint on one lake doesn't count against another" {
+  tab = open_lake(3)
+  tab.click("Hint")
+  tab.click("Lake 1, First Light, not matched yet")
+  drag(tab, start_of(1, 1), home_of(1, 1))
+  expect tab.texts(css(".mark-unaided")) == ["1"]
+}
+
 test "a double click on the last hint doesn't skip the win" {
   tab = open_lake(1)
   tab.double_click("Hint")
