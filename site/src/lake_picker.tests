@@ -1,4 +1,5 @@
 import test_tabs { BrowserTab, css }
+import vectors { vec2 }
 import ./browsing { drag, has_upwelling, home_of, is_won, open_lake, start_of, tally }
 
 with test_tabs
@@ -49,4 +50,36 @@ test "a bad address and a damaged logbook lead to the first lake" {
   tab.store(:local, "logbook", `{"attempts":{"1":{"upwellings":{"all":[]}}}}`)
   tab.visit("/?lake=soon")
   expect has_upwelling(tab, start_of(1, 1))
+}
+
+// The tests in lakes.tests run natively, so these two check that a browser makes the same lakes.
+test "a shared address leads to the lake that was published" {
+  tab = open_lake(413)
+  expect tally(tab) == "0 of 13 strokes matched"
+  for point in [vec2(27.0, 221.0), vec2(-119.0, -286.0), vec2(362.0, 47.0)] {
+    expect has_upwelling(tab, point)
+  }
+}
+
+// Lake 999 is one drag from a win, since its last upwelling belongs at (30, -200).
+const first_version_logbook: [u8] = embed "samples/logbook.json"
+
+test "progress that the first version saved can be finished, and the last lake leads to the first" {
+  tab = open_lake(1)
+  tab.store(:local, "logbook", first_version_logbook.utf8())
+  tab.visit("/")
+  expect heading(tab) == ["Lake 999", "Wild Lake"] and not is_won(tab)
+  drag(tab, vec2(250.0, -250.0), vec2(30.0, -200.0))
+  expect tab.texts(css(".mark-unaided")) == ["1"] and tab.texts(css(".mark-helped")) == ["2", "999"]
+  tab.click("Next lake")
+  expect tab.address() == "/?lake=1"
+}
+
+test "saved upwellings aren't used if one crowds another or is ashore" {
+  tab = open_lake(1)
+  for (spot, is_used) in [(`121, "y": 54`, true), (`121, "y": 53`, false), (`431, "y": 0`, false)] {
+    tab.store(:local, "logbook", first_version_logbook.replace(`250, "y": -250`, spot).utf8())
+    tab.visit("/?lake=999")
+    expect tab.is_enabled("Reset") == is_used
+  }
 }
