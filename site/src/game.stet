@@ -14,7 +14,7 @@ import ./upwellings { Upwellings }
 // `offset` leads from the pointer to the upwelling, and `before` is what a canceled drag restores.
 data Drag { pointer: Int, index: Int, offset: Point, before: Upwellings }
 
-live slot = storage.slot("logbook", Logbook {})
+live slot = storage.slot("logbook", Logbook())
 pub live book = @slot.value
 
 pub var number: LakeNumber = number_in_address() else @book.last_lake
@@ -73,7 +73,7 @@ pub fn open(next: LakeNumber) {
   @upwellings = attempt.upwellings
   @was_helped = attempt.was_helped
   forget_moves()
-  @slot.change(it => it.last_lake = next)
+  @slot.change(it => it.visit(next))
   router.replace("?lake={next}")
 }
 
@@ -189,7 +189,7 @@ fn finish_move(before: Upwellings) {
 }
 
 fn save() {
-  (played, attempt, has_won) =
-    (@number, Attempt { upwellings: @upwellings, was_helped: @was_helped }, @is_won)
-  @slot.change(it => it.write(played, attempt, has_won))
+  (played, puzzle) = (@number, @lake)
+  attempt = Attempt { upwellings: @upwellings, was_helped: @was_helped }
+  @slot.change(it => it.write(played, puzzle, attempt))
 }

@@ -17,29 +17,55 @@ pub Mark is Json
 pub data Attempt { upwellings: Upwellings, was_helped: Bool = false }
 pub Attempt is Json
 
-pub data Logbook {
-  last_lake: LakeNumber = 1,
+// Other files can't write these fields, so a mark can only come from `write`.
+pub type Logbook {
+  pub readonly last_lake: LakeNumber = 1,
   attempts: Map<Int, Attempt> = Map(),
   marks: Map<Int, Mark> = Map(),
 }
+  // Playing again never costs a mark, and nothing but `write` earns one.
+  claim every method { keeps_marks(old self, self) }
+  claim every method except [write] { identical(@marks, old @marks) }
 
 pub Logbook is Json
 
+spec fn keeps_marks(was: Logbook, now: Logbook) -> Bool {
+  every number: Int { Int(now.mark(number)) >= Int(was.mark(number)) }
+}
+
+pub fn Logbook.new() -> Logbook {
+  claim every number: Int { result.mark(number) == :unmatched }
+
+  Logbook {}
+}
+
 pub fn Logbook.mark(self, number: Int) -> Mark { @marks.get(number) else :unmatched }
 
-pub fn Logbook.write(edit self, number: LakeNumber, attempt: Attempt, is_won: Bool) {
-  // Playing again never costs a mark, and only a win earns one.
-  claim every other: Int { Int(@mark(other)) >= Int((old self).mark(other)) }
-  claim every other: Int {
-    (is_won and other == number) or @mark(other) == (old self).mark(other)
+pub fn Logbook.visit(edit self, number: LakeNumber) { @last_lake = number }
+
+// It judges the attempt itself, so no caller can have a mark saved for a lake that isn't matched.
+pub fn Logbook.write(edit self, number: LakeNumber, lake: Lake, attempt: Attempt) {
+  spec was = (old self).mark(number)
+  claim if not lake.is_won_by(attempt.upwellings) {
+    @mark(number) == was
+  } else if attempt.was_helped and was != :unaided {
+    @mark(number) == :helped
+  } else {
+    @mark(number) == :unaided
   }
 
-  claim if is_won { @mark(number) != :unmatched }
+  claim @last_lake == number and @attempts.get(number) == attempt
+  claim every other: Int { other == number or @mark(other) == (old self).mark(other) }
+  claim every other: Int {
+    other == number or @attempts.get(other) == (old @attempts).get(other)
+  }
 
   @last_lake = number
   @attempts[number] = attempt
   earned: Mark = if attempt.was_helped { :helped } else { :unaided }
-  if is_won and Int(earned) > Int(@mark(number)) { @marks[number] = earned }
+  if lake.is_won_by(attempt.upwellings) and Int(earned) > Int(@mark(number)) {
+    @marks[number] = earned
+  }
 }
 
 // Where the player left off. An attempt that doesn't fit the lake, as one from another version of

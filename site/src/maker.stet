@@ -35,6 +35,12 @@ pub type Lake {
   claim @sketch.is_matched(Crust.over(@yesterday)) and @start.all.size == @yesterday.all.size
   claim not @sketch.is_matched(Crust.over(@start))
 
+pub fn Lake.is_won_by(self, upwellings: Upwellings) -> Bool {
+  claim result == every clue in @sketch.clues { clue.is_matched(Crust.over(upwellings)) }
+
+  @sketch.is_matched(Crust.over(upwellings))
+}
+
 // The same recipe and seed always make the same lake.
 pub fn make(recipe: Recipe, seed: Int) -> Lake {
   var rng = random.new(seed)
