@@ -1,7 +1,10 @@
 // What the page tests share. They give places in the lake's units.
+import json
 import test_tabs { BrowserTab, TestColor, css, open_blank_tab, wait }
-import ./geometry { Point }
+import ./geometry { Point, Spot }
 import ./lakes
+import ./logbook { Attempt, Logbook }
+import ./upwellings { Upwellings }
 
 // Painting is slow without a GPU, so the tests ask for few frames and for lava that holds still.
 pub fn open_lake(number: Int) -> BrowserTab {
@@ -9,6 +12,21 @@ pub fn open_lake(number: Int) -> BrowserTab {
   tab.set_frame_rate(10)
   tab.set_reduced_motion(true)
   tab.visit("/?lake={number}")
+  tab
+}
+
+// Opens a lake with each upwelling in yesterday's place, except for one that's `offset` from it.
+pub fn open_nearly_won(number: Int, stray: Int, offset: Point) -> BrowserTab {
+  lake = lakes.lake(number)
+  var list = copy lake.start.all
+  for i, home in lake.yesterday.spots() { list[i].spot = home }
+  list[stray].spot = Spot.near(home_of(number, stray) + offset)
+  upwellings = Upwellings.of(list) else panic("the stray has no room there")
+  var book = Logbook()
+  book.write(number, lake, Attempt { upwellings })
+  tab = open_lake(number)
+  tab.store(:local, "logbook", json.encode(book))
+  tab.reload()
   tab
 }
 

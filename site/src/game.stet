@@ -31,7 +31,7 @@ pub live is_untouched = @upwellings == @lake.start
 var was_helped = @book.resume(@number, @lake).was_helped
 
 var history = undo.History<Upwellings>.new()
-pub live can_undo = @history.can_undo() and not @is_won
+pub live can_undo = @history.can_undo() and not has_won()
 
 // A run of nudges to one upwelling is undone as one move.
 var last_nudged: Int? = none
@@ -45,14 +45,22 @@ pub var chosen: Int? = none
 // A word about the player's last move, such as why it did nothing.
 pub var notice = ""
 
+live is_matched = @lake.sketch.is_matched(@crust)
+
 // Sweeping through the answer doesn't count. The player has to let go there.
-pub live is_won = not @is_dragging and @lake.sketch.is_matched(@crust)
+// This is a function so that it can have claims, which cover the live values that it reads.
+pub fn has_won() -> Bool {
+  claim result == (@drag is none and @lake.is_won_by(@upwellings))
+  claim result == (@drag is none and @matched_count == @lake.sketch.clues.size)
+
+  not @is_dragging and @is_matched
+}
 
 pub var shows_guides = false
 pub live guide_lines = current_guides()
 
 fn current_guides() -> List<Guide> {
-  if @is_won { return guides.for_whole_lake(@lake.sketch, @upwellings) }
+  if has_won() { return guides.for_whole_lake(@lake.sketch, @upwellings) }
   index = @chosen else return []
   if @shows_guides { guides.for_upwelling(@lake.sketch, @upwellings, index) } else { [] }
 }
@@ -91,7 +99,7 @@ pub fn undo_move() {
 
 pub fn take_hint() {
   cancel_drag()
-  if @is_won { return }
+  if has_won() { return }
   before = copy @upwellings
   @chosen = give_hint(edit @upwellings, @lake.yesterday) else return
   @was_helped = true
@@ -101,7 +109,7 @@ pub fn take_hint() {
 
 pub fn start_over() {
   cancel_drag()
-  (before, is_replay) = (copy @upwellings, @is_won)
+  (before, is_replay) = (copy @upwellings, has_won())
   @upwellings = @lake.start
   @chosen = none
   @notice = ""
@@ -116,7 +124,7 @@ pub fn start_over() {
 
 // Any part of a plate is a handle for its upwelling, so a finger needn't cover what it moves.
 pub fn grab(pointer: Int, point: Point) {
-  if @is_dragging or @is_won or not whole_lake.contains(point) { return }
+  if @is_dragging or has_won() or not whole_lake.contains(point) { return }
   index = @upwellings.owner(Spot.near(point))
   if not try_to_choose(index) { return }
   offset = @upwellings.all[index].spot.point() - point
@@ -156,7 +164,7 @@ fn try_to_choose(index: Int) -> Bool {
 }
 
 pub fn choose_next() {
-  if @is_dragging or @is_won { return }
+  if @is_dragging or has_won() { return }
   count = @upwellings.count()
   for step in 1..=count {
     if try_to_choose(((@chosen else -1) + step) % count) { return }
@@ -165,7 +173,7 @@ pub fn choose_next() {
 
 pub fn nudge(step: Point) {
   index = @chosen else return
-  if @is_dragging or @is_won or not try_to_choose(index) { return }
+  if @is_dragging or has_won() or not try_to_choose(index) { return }
   before = copy @upwellings
   slide(edit @upwellings, index, before.all[index].spot.point() + step)
   if @last_nudged == index {

@@ -1,8 +1,8 @@
 import test_tabs { BrowserTab, css }
 import vectors { vec2 }
 import ./browsing {
-  color_at, drag, has_upwelling, hold, home_of, is_chalk, is_won, open_lake, pixel_of, start_of,
-  tally, wait_for_paint,
+  color_at, drag, has_upwelling, hold, home_of, is_chalk, is_won, open_lake, open_nearly_won,
+  pixel_of, start_of, tally, wait_for_paint,
 }
 import ./geometry { distance }
 
@@ -27,6 +27,16 @@ test "a lake is won when the player lets go on a match, and then it holds still"
   expect is_won(tab)
   drag(tab, home_of(1, 1), start_of(1, 1))
   expect is_won(tab) and has_upwelling(tab, home_of(1, 1))
+}
+
+test "the lake with the most clues isn't won or marked while one of them is unmatched" {
+  (home, offset) = (home_of(538, 7), vec2(0.0, 24.0))
+  tab = open_nearly_won(538, 7, offset * 2.0)
+  drag(tab, home + offset * 2.0, home + offset)
+  expect tally(tab) == "22 of 23 strokes matched" and not is_won(tab)
+  expect tab.count(css(".lamps .lit")) == 22 and tab.count(css(".mark-unaided")) == 0
+  drag(tab, home + offset, home)
+  expect is_won(tab) and tab.texts(css(".mark-unaided")) == ["538"]
 }
 
 test "it doesn't matter which upwelling goes where" {

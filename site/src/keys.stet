@@ -29,7 +29,7 @@ const arrows: List<Command<Action>> = [
 ]
 
 // The arrows scroll the page as usual while there's nothing for them to move.
-live commands = if game.chosen is none or game.is_won { listed } else { listed + arrows }
+live commands = if game.chosen is none or game.has_won() { listed } else { listed + arrows }
 
 var listener = Listener()
 

@@ -14,7 +14,7 @@ live scene = Scene {
   upwellings: game.upwellings,
   crust: game.crust,
   sketch: game.lake.sketch,
-  chosen: if game.is_won { none } else { game.chosen },
+  chosen: if game.has_won() { none } else { game.chosen },
   guides: game.guide_lines,
 }
 
@@ -23,7 +23,7 @@ pub view LakeView() {
     role="img"
     aria-label="The lava lake"
     class.dragging={game.is_dragging}
-    class.won={game.is_won}
+    class.won={game.has_won()}
     on.pointerdown={if event.button == 0 { game.grab(event.id, point_under(event)) }}
     on.pointermove={game.pull(event.id, point_under(event))}
     on.pointerup={game.let_go(event.id)}
@@ -41,7 +41,7 @@ fn animate(canvas: HTMLCanvasElement) {
   var won_at: F64? = none, still: Scene? = none
   loop {
     seconds = (await Window.next_frame()) / 1000.0
-    won_at = if game.is_won { won_at else seconds } else { none }
+    won_at = if game.has_won() { won_at else seconds } else { none }
     was_wiped = resize(canvas, pixels_across(canvas))
     if not Window.matches_media("(prefers-reduced-motion: reduce)") {
       painter.paint(@scene, seconds, won_at.map(start => seconds - start))

@@ -23,7 +23,7 @@ pub view Tally() {
 
 pub view Story() {
   <div class="story" aria-live="polite">
-    if game.is_won {
+    if game.has_won() {
       <h3>"Just like yesterday"</h3>
       <p>{game.entry.lesson}</p>
     } else {

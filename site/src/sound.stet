@@ -40,10 +40,10 @@ pub action wake() {
 
 task chime {
   loop {
-    (number, matched, was_won) = (game.number, game.matched_count, game.is_won)
-    await until game.number != number or game.matched_count != matched or game.is_won != was_won
+    (number, matched, was_won) = (game.number, game.matched_count, game.has_won())
+    await until game.number != number or game.matched_count != matched or game.has_won() != was_won
     if game.number != number { continue }
-    if game.is_won {
+    if game.has_won() {
       for i, step in [0, 3, 5, 7, 8, 10] { ring(step, 0.09 * F64(i), 2.4) }
     } else if game.matched_count > matched {
       // The pitch climbs as the sketch fills.

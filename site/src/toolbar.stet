@@ -4,7 +4,7 @@ import ./game
 
 pub view Toolbar() {
   <div class="tools">
-    if game.is_won {
+    if game.has_won() {
       <button class="primary" autofocus on.click={game.open_next()}>
         "Next lake"<Icon name={icons.arrow_right}/>
       </button>
