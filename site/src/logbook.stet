@@ -46,26 +46,39 @@ pub fn Logbook.visit(edit self, number: LakeNumber) { @last_lake = number }
 // It judges the attempt itself, so no caller can have a mark saved for a lake that isn't matched.
 pub fn Logbook.write(edit self, number: LakeNumber, lake: Lake, attempt: Attempt) {
   spec was = (old self).mark(number)
+  spec is_helped = attempt.was_helped or (old self).owes_hint(number, lake)
   claim if not lake.is_won_by(attempt.upwellings) {
     @mark(number) == was
-  } else if attempt.was_helped and was != :unaided {
+  } else if is_helped and was != :unaided {
     @mark(number) == :helped
   } else {
     @mark(number) == :unaided
   }
 
-  claim @last_lake == number and @attempts.get(number) == attempt
+  // A hint is never forgotten before a win.
+  claim if (old @attempts).get(number) is some(saved) and saved.was_helped {
+    lake.is_won_by(saved.upwellings) or @attempts.get(number)?.was_helped == true
+  }
+
+  claim @last_lake == number
+  claim @attempts.get(number) == Attempt { ..attempt, was_helped: is_helped }
   claim every other: Int { other == number or @mark(other) == (old self).mark(other) }
   claim every other: Int {
     other == number or @attempts.get(other) == (old @attempts).get(other)
   }
 
+  was_helped = attempt.was_helped or @owes_hint(number, lake)
   @last_lake = number
-  @attempts[number] = attempt
-  earned: Mark = if attempt.was_helped { :helped } else { :unaided }
+  @attempts[number] = Attempt { ..attempt, was_helped }
+  earned: Mark = if was_helped { :helped } else { :unaided }
   if lake.is_won_by(attempt.upwellings) and Int(earned) > Int(@mark(number)) {
     @marks[number] = earned
   }
+}
+
+// A hint counts until the lake is won, even if it was taken in another tab.
+fn Logbook.owes_hint(self, number: LakeNumber, lake: Lake) -> Bool {
+  @attempts.get(number) is some(saved) and saved.was_helped and not lake.is_won_by(saved.upwellings)
 }
 
 // Where the player left off. An attempt that doesn't fit the lake, as one from another version of

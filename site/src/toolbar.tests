@@ -44,6 +44,13 @@ test "a hint still counts after a reset and a reload" {
   expect tab.texts(css(".mark-helped")) == ["2"]
 }
 
+test "a hint counts in another tab that has the same lake open" {
+  (first, second) = (open_lake(2), open_lake(2))
+  first.click("Hint")
+  for i in 1..=2 { drag(second, start_of(2, i), home_of(2, i)) }
+  expect second.texts(css(".mark-helped")) == ["2"]
+}
+
 test "a hint on one lake doesn't count against another" {
   tab = open_lake(3)
   tab.click("Hint")
