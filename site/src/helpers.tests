@@ -1,5 +1,7 @@
 // What the tests of the rules share.
-import ./geometry { Spot }
+import ./crust { Crust }
+import ./geometry { Spot, distance }
+import ./sketch { Sketch }
 import ./upwellings { Upwelling, Upwellings }
 
 pub fn loose(x: Int, y: Int) -> Upwelling { Upwelling { spot: Spot { x, y } } }
@@ -18,4 +20,26 @@ pub fn crowd(places: [(Offset, Offset)]) -> Upwellings {
   }
 
   upwellings
+}
+
+// Walks along each crack, which has to be drawn once in clear air and never under the steam, and
+// then along each stroke, which has to lie on a crack.
+pub fn expect_true_strokes(sketch: Sketch, crust: Crust) {
+  strokes = sketch.clues.filter_map(clue => if clue is :stroke(line) { some(line) } else { none })
+  for crack in crust.cracks {
+    for step in 1..40 {
+      point = crack.at(F64(step) / 40.0)
+      depth = sketch.steam.map(cloud => cloud.radius - distance(cloud.center, point)).max() else -1.0
+      drawn = strokes.count(stroke => stroke.distance_to(point) < 1e-6)
+      if depth.abs() > 0.001 { expect drawn == if depth > 0.0 { 0 } else { 1 } }
+    }
+  }
+
+  for stroke in strokes {
+    expect crust.cracks.any(crack => {
+      crack.distance_to(stroke.from) < 1e-6 and crack.distance_to(stroke.to) < 1e-6
+    })
+
+    expect sketch.steam.all(cloud => stroke.distance_to(cloud.center) > cloud.radius - 0.001)
+  }
 }

@@ -2,6 +2,7 @@ import codec
 import sha256
 import ./crust { Crust }
 import ./geometry { Spot }
+import ./helpers { expect_true_strokes }
 import ./upwellings { Upwellings }
 
 test "every lake can be made, and follows its recipe" {
@@ -15,6 +16,19 @@ test "every lake can be made, and follows its recipe" {
     expect made.sketch.steam.size == if recipe.style is :steam(clouds) { clouds } else { 0 }
     expect made.sketch.clues.all(clue => (clue is :junction(_)) == (recipe.style == :junctions))
     expect made.sketch.matched_count(Crust.over(made.start)) == 0
+  }
+}
+
+test "every lake's sketch shows what could be seen of yesterday, and nothing else" {
+  set_time_limit(120s)
+  for number in 1..=last_lake {
+    made = lake(number)
+    crust = Crust.over(made.yesterday)
+    if entry(number).recipe.style == :junctions {
+      expect made.sketch.clues.map(clue => clue.middle()) == crust.junctions
+    } else {
+      expect_true_strokes(made.sketch, crust)
+    }
   }
 }
 

@@ -21,7 +21,16 @@ pub fn Clue.middle(self) -> Point {
 // Nothing was drawn where there was `steam`.
 pub data Sketch { clues: List<Clue>, steam: List<Disc> = [] }
 
+// What's left of some cracks once every cloud has been cut out of them.
+spec fn uncovered(cracks: [Segment], steam: [Disc]) -> [Segment] {
+  cloud = steam.last() else return cracks
+  uncovered(cracks, steam[..steam.size - 1]).flat_map(stroke => stroke.parts_outside(cloud))
+}
+
 pub fn Sketch.of_cracks(crust: Crust, steam: [Disc]) -> Sketch {
+  claim identical(result.clues, uncovered(crust.cracks, steam).map(stroke => Clue.stroke(stroke)))
+  claim identical(result.steam, steam)
+
   var strokes = crust.cracks
   for cloud in steam {
     strokes = strokes.flat_map(stroke => stroke.parts_outside(cloud))

@@ -1,5 +1,5 @@
 import vectors { vec2 }
-import ./helpers { loose_at }
+import ./helpers { Offset, expect_true_strokes, loose_at }
 
 fn crust_of(places: [(Int, Int)]) -> Crust { Crust.over(loose_at(places)) }
 
@@ -44,6 +44,23 @@ test "steam cuts a stroke in two" {
 test "what the steam hides doesn't count" {
   sketch = Sketch.of_cracks(halves(), [Disc { center: vec2(0.0, 300.0), radius: 230.0 }])
   expect sketch.is_matched(thirds())
+}
+
+test "every cloud hides its part, and not only the last" {
+  north = Disc { center: vec2(0.0, -400.0), radius: 100.0 }
+  south = Disc { center: vec2(0.0, 300.0), radius: 230.0 }
+  for steam in [[north, south], [south, north]] {
+    sketch = Sketch.of_cracks(halves(), steam)
+    [:stroke(line)] = sketch.clues else panic("there should be one stroke")
+    expect line.from.y.is_near(-300.0, 0.01) and line.to.y.is_near(70.0, 0.01)
+    expect sketch.is_matched(thirds())
+  }
+}
+
+test "any steam leaves just the cracks that it doesn't cover" (clouds: [(Offset, Offset, u8)]) {
+  crust = crust_of([(-200, 0), (200, 30), (0, -100), (20, 100)])
+  steam = clouds.map(((x, y, radius)) => Disc { center: vec2(F64(x), F64(y)), radius: F64(radius) })
+  expect_true_strokes(Sketch.of_cracks(crust, steam), crust)
 }
 
 test "a junction is matched by any three cracks that meet there, and not by one that passes" {
