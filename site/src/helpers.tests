@@ -29,9 +29,12 @@ pub fn expect_true_strokes(sketch: Sketch, crust: Crust) {
   for crack in crust.cracks {
     for step in 1..40 {
       point = crack.at(F64(step) / 40.0)
-      depth = sketch.steam.map(cloud => cloud.radius - distance(cloud.center, point)).max() else -1.0
+      depth =
+        sketch.steam.map(cloud => cloud.radius - distance(cloud.center, point)).max() else -1.0
       drawn = strokes.count(stroke => stroke.distance_to(point) < 1e-6)
-      if depth.abs() > 0.001 { expect drawn == if depth > 0.0 { 0 } else { 1 } }
+      if depth.abs() > 0.001 {
+        expect drawn == if depth > 0.0 { 0 } else { 1 }
+      }
     }
   }
 
