@@ -1,7 +1,7 @@
 // The plates, cracks and junctions that a set of upwellings makes.
 import ./border
-import ./geometry { Point, Segment, Spot, distance, whole_lake }
-import ./upwellings { Upwellings }
+import ./geometry { Point, Segment, Spot, distance, lake_radius, whole_lake }
+import ./upwellings { Upwellings, reach }
 
 // These stand in for upwellings on every side, so that each plate is a closed shape. They're too
 // far away to own any of the lake.
@@ -11,6 +11,14 @@ const sentinels = [
   Spot { x: -1500, y: 0 },
   Spot { x: 0, y: -1500 },
 ]
+
+pub proof fn no_sentinel_owns_any_lake(spot: Spot, upwelling: Spot) {
+  require spot.x * spot.x + spot.y * spot.y <= lake_radius * lake_radius
+  require upwelling.x * upwelling.x + upwelling.y * upwelling.y <= reach * reach
+  claim every sentinel in sentinels {
+    spot.squared_distance(upwelling) < spot.squared_distance(sentinel)
+  }
+}
 
 // The ends of cracks are the same junction if they're this close.
 const junction_width = 0.5

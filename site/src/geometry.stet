@@ -23,6 +23,8 @@ pub fn Spot.near(point: Point) -> Spot {
 pub fn Spot.point(self) -> Point { vec2(F64(@x), F64(@y)) }
 
 pub fn Spot.squared_distance(self, other: Spot) -> Int {
+  claim result == (Int(@x) - other.x).pow(2) + (Int(@y) - other.y).pow(2)
+
   (@x - other.x) * (@x - other.x) + (@y - other.y) * (@y - other.y)
 }
 

@@ -27,9 +27,10 @@ pub type Lake {
   pub readonly sketch: Sketch,
   pub readonly start: Upwellings,
 }
-  claim every crack in Crust.over(@yesterday).cracks { crack.length() >= shortest_crack }
+  // The length is spelled out, so that it can't shrink along with the maker's own limit.
+  claim every crack in Crust.over(@yesterday).cracks { crack.length() >= 60.0 }
   claim every clue in @sketch.clues {
-    if clue is :stroke(line) { line.length() >= shortest_crack }
+    if clue is :stroke(line) { line.length() >= 60.0 }
   }
   // Some layout of as many upwellings as the player has wins it, and the first layout doesn't.
   claim @sketch.is_matched(Crust.over(@yesterday)) and @start.all.size == @yesterday.all.size

@@ -60,10 +60,14 @@ pub fn Sketch.matched_count(self, crust: Crust) -> Int {
 }
 
 pub fn Sketch.is_matched(self, crust: Crust) -> Bool {
+  // This spells out `follows` and the tolerance, so that a slip in either can't change the rule
+  // too.
   claim result == every clue in @clues {
     match clue {
-      :stroke(stroke) => any crack in crust.cracks { follows(crack, stroke) }
-      :junction(point) => any near in crust.junctions { distance(near, point) <= tolerance }
+      :stroke(stroke) => any crack in crust.cracks {
+        crack.distance_to(stroke.from) <= 20.0 and crack.distance_to(stroke.to) <= 20.0
+      }
+      :junction(point) => any near in crust.junctions { distance(near, point) <= 20.0 }
     }
   }
 

@@ -28,9 +28,21 @@ fn is_in_reach(spot: Spot) -> Bool { spot.x * spot.x + spot.y * spot.y <= reach 
 
 fn are_apart(a: Spot, b: Spot) -> Bool { a.squared_distance(b) >= min_gap * min_gap }
 
+// The type's claims lean on the constants and helpers above, so this spells them out.
+pub proof fn upwellings_keep_their_distance(upwellings: Upwellings, i: Int, j: Int) {
+  require 0 <= i < upwellings.all.size, 0 <= j < upwellings.all.size
+
+  spec a = upwellings.all[i].spot
+  spec b = upwellings.all[j].spot
+  claim a.x * a.x + a.y * a.y <= 430 * 430
+  claim i == j or (a.x - b.x) * (a.x - b.x) + (a.y - b.y) * (a.y - b.y) >= 44 * 44
+}
+
 // Returns none if there are too few or too many, or if one is out of reach or crowds another.
 pub fn Upwellings.of(list: [Upwelling]) -> Upwellings? {
   claim if result is some(upwellings) { upwellings.all == list }
+  claim (result is not none)
+    == (1 <= list.size <= max_count and every i, each in list { has_room(list, i, each.spot) })
 
   if not (1 <= list.size <= max_count) { return none }
   for i, upwelling in list {
