@@ -11,6 +11,13 @@ pub fn give_hint(edit upwellings: Upwellings, yesterday: Upwellings) -> Int? {
     if result != i or was.is_anchored { upwellings.all[i] == was }
   }
 
+  claim if result is some(chosen) {
+    0 <= chosen < upwellings.all.size
+      and not (old upwellings).all[chosen].is_anchored
+      and upwellings.all[chosen].is_anchored
+      and yesterday.spots().has(upwellings.all[chosen].spot)
+  }
+
   // The last pairing is the one that's most wrong. Its home has room, since an upwelling that
   // crowded it would have been paired with it sooner.
   Pairing { index, home } = try pair_with_homes(upwellings, yesterday).last()
@@ -20,6 +27,8 @@ pub fn give_hint(edit upwellings: Upwellings, yesterday: Upwellings) -> Int? {
 // Gives each loose upwelling a home that no anchor has taken, from the nearest pair to the
 // farthest.
 fn pair_with_homes(upwellings: Upwellings, yesterday: Upwellings) -> List<Pairing> {
+  claim every pair in result { yesterday.spots().has(pair.home) }
+
   homes =
     yesterday.spots().filter(spot => not upwellings.all.has(Upwelling { spot, is_anchored: true }))
   var candidates = List<Pairing>()

@@ -1,5 +1,5 @@
 import test_tabs { BrowserTab, css }
-import ./browsing { has_upwelling, hold, home_of, is_won, open_lake, start_of }
+import ./browsing { drag, has_upwelling, hold, home_of, is_won, open_lake, start_of }
 
 with test_tabs
 
@@ -62,4 +62,35 @@ test "keys don't reach the lake while the help is open" {
   tab.press("h")
   tab.click("Back to the lake")
   expect not is_won(tab) and not tab.is_visible("Choose the next upwelling")
+}
+
+test "no key changes a lake that's won" {
+  tab = open_lake(1)
+  drag(tab, start_of(1, 1), home_of(1, 1))
+  for key in ["ctrl+z", "h", "n", "shift+left", "escape"] {
+    tab.press(key)
+    expect is_won(tab) and has_upwelling(tab, home_of(1, 1))
+  }
+}
+
+test "Undo in the middle of a drag takes back only that drag, and earns no mark" {
+  tab = open_lake(2)
+  drag(tab, start_of(2, 1), home_of(2, 1))
+  hold(tab, start_of(2, 2), home_of(2, 2))
+  tab.press("ctrl+z")
+  tab.pointer_up()
+  expect has_upwelling(tab, home_of(2, 1)) and has_upwelling(tab, start_of(2, 2))
+  expect tab.is_visible("Lake 2, Three Ways, not matched yet")
+}
+
+test "a run of nudges is saved to its end, and so is undoing it" {
+  tab = open_lake(1)
+  tab.press("n")
+  press_often(tab, "shift+right", 3)
+  tab.reload()
+  nudged = start_of(1, 1) + vec2(72.0, 0.0)
+  expect has_upwelling(tab, nudged)
+  for key in ["n", "shift+down", "ctrl+z"] { tab.press(key) }
+  tab.reload()
+  expect has_upwelling(tab, nudged)
 }

@@ -13,6 +13,8 @@ pub fn slide(edit upwellings: Upwellings, index: Int, goal: Point) {
     if i != index or was.is_anchored { upwellings.all[i] == was }
   }
 
+  claim upwellings.all[index].is_anchored == (old upwellings).all[index].is_anchored
+
   _ = upwellings.place(index, Upwelling { spot: Spot.near(roomy_point(upwellings, index, goal)) })
 }
 
