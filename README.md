@@ -17,28 +17,44 @@ It's written in Stet, whose pages are experimental. It has only been tried in Ch
 - An upwelling that's ringed with rock is anchored in one of yesterday's places. Most lakes start with one or more.
 - **Guides** draws the reflections or circles that you could draw yourself from what's showing. **Hint** anchors one more upwelling.
 - By keyboard, N chooses an upwelling and the arrows move it, farther with Shift. The ? button lists the other keys.
-- The browser remembers how you left each lake, and your best result there. A hint counts until the lake is won, even if you undo it.
+- The browser remembers how you left each lake, and your best result there. A hint counts until the lake is won, even if you undo it or go on in another tab.
 
 ## The rules, and how each is checked
 
-The lake is 920 units across.
+The lake is 920 units across. A proof says nothing about a call that panics, or about what a view or the canvas shows.
 
 **The plates cover the lake without overlapping, with one for each upwelling.**
 - Proved: each whole-numbered spot has one owner, its nearest upwelling, and each upwelling owns its own spot. There's one plate for each upwelling.
-- Proved: the border of two plates runs just where no other upwelling is nearer, in steps of under 0.03 units, and every point of it is equally far from both. That's why neighbors are mirror images.
-- Proved: upwellings stay in the lake and at least 44 units apart, and neither a drag nor a hint moves an anchored one.
+- Proved: the border of two plates runs just where no other upwelling is nearer, and every point of it is equally far from both. That's why neighbors are mirror images. It's worked out from shore to shore, in steps of under 0.03 units.
+- Proved: upwellings stay within 430 units of the center and at least 44 apart, and neither a drag nor a hint moves an anchored one.
 - Only tested: turning those borders into outlines, cracks and junctions, which uses floating point. The outlines are compared with the proved owner all over the lake, for generated layouts.
 
 **A win depends on matching the visible clues, wherever the upwellings sit.**
-- Proved: a sketch is matched just when one crack passes within 20 units of both ends of each stroke, and a junction lies within 20 units of each ring's center. The verdict depends only on the cracks and junctions, and agrees with the tally.
-- Only tested: measuring those distances, cutting the steam out of a sketch, and that the page paints the clues that it judges.
+- Proved: a sketch is matched just when one crack passes within 20 units of both ends of each stroke, and a junction lies within 20 units of each ring's center. The verdict depends only on the cracks and junctions.
+- Proved: the game counts a lake as won just when no drag is under way and today's upwellings match every clue, and its tally agrees. This rests on Stet's experimental model of a page's state.
+- Proved: a sketch's strokes are the cracks with every cloud cut out of them. The cut that one cloud makes in one crack is only tested, and so is measuring distances. Both are compared with a walk along generated lines.
+- Only tested: that each of the 999 sketches shows all that could be seen of yesterday, and nothing under the steam.
+- Only tested, on a few lakes: that the page announces the win, and paints each ring, stroke and cloud at the size that's judged, with just the matched clues solid.
 - The brief doesn't say whether a blank part of the sketch is a clue. Here it isn't, so an extra crack never stops a win.
 
 **The maker discards patterns with cracks too short to see or match.**
 - Checked each time that a lake is made, and proved never to be skipped: no crack or stroke is under 60 units, yesterday's upwellings match the sketch, and the starting ones don't.
 - Only tested: the maker finds a pattern for each of the 999 lakes, with its anchors in yesterday's places.
 
-It's also proved that recording a result never lowers a lake's mark, and that only a win raises it. That hints always finish a lake is only tested, as are the guides, the controls and saving. No test listens to the sound.
+**A lake's number always leads to the same lake,** since shared addresses and saved progress hold nothing else about it.
+- Only tested: all 999 are pinned by fingerprints in lakes.tests, and two wild ones are checked in a browser too. A change to a seed, a recipe or the maker that moves a lake fails there.
+
+**Only a win earns a mark, and playing never lowers one.**
+- Proved: the logbook judges each attempt itself. A match marks that lake, as unaided only if no hint counts against it or it already was. Nothing else changes a mark, and a saved hint isn't forgotten before a win.
+- Proved: a lake is resumed with the right number of upwellings and all of its starting anchors, and any other anchor is in one of yesterday's places.
+- Checked when the page loads: a logbook that's damaged, or whose upwellings are crowded or ashore, is set aside whole.
+- Only tested: that the game saves after each move, and gives the logbook the right lake and attempt, and that progress from the first version still loads.
+
+**Hints finish a lake.**
+- Proved: a hint that's given anchors one loose upwelling in one of yesterday's places, and moves no other.
+- Only tested: that there's always one to give, and that the last one wins.
+
+The guides and the controls are only tested. No test listens to the sound.
 
 ## The code
 
