@@ -86,10 +86,9 @@ fn Logbook.owes_hint(self, number: LakeNumber, lake: Lake) -> Bool {
 pub fn Logbook.resume(self, number: LakeNumber, lake: Lake) -> Attempt {
   claim result.upwellings.all.size == lake.start.all.size
   claim every each in lake.start.all { not each.is_anchored or result.upwellings.all.has(each) }
-  claim result.upwellings == lake.start
-    or every each in result.upwellings.all {
-      not each.is_anchored or lake.yesterday.spots().has(each.spot)
-    }
+  claim result.upwellings == lake.start or every each in result.upwellings.all {
+    not each.is_anchored or lake.yesterday.spots().has(each.spot)
+  }
 
   if @attempts.get(number) is some(saved) and fits(saved.upwellings, lake) { return saved }
   Attempt { upwellings: lake.start }
