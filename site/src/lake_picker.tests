@@ -34,6 +34,15 @@ test "two tabs keep each other's wins" {
   expect first.texts(css(".mark-unaided")) == ["1", "2"]
 }
 
+test "a move in a tab that was left open keeps what was done in another" {
+  (forgotten, recent) = (open_lake(3), open_lake(3))
+  drag(recent, start_of(3, 1), home_of(3, 1))
+  recent.close()
+  drag(forgotten, start_of(3, 4), start_of(3, 4) + 10.0)
+  forgotten.reload()
+  expect has_upwelling(forgotten, home_of(3, 1)) and has_upwelling(forgotten, start_of(3, 4) + 10.0)
+}
+
 test "a random lake is a wild one, and its address leads back to it" {
   tab = open_lake(1)
   tab.click("Random lake")
