@@ -39,6 +39,9 @@ var last_nudged: Int? = none
 var drag: Drag? = none
 pub live is_dragging = @drag is not none
 
+// Apart from a drag that's under way, the player sees just what the logbook has.
+tested claim (@drag?.before else @upwellings) == @book.resume(@number, @lake).upwellings
+
 // The upwelling that was taken hold of last.
 pub var chosen: Int? = none
 
