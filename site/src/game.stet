@@ -14,21 +14,25 @@ import ./upwellings { Upwellings }
 // `offset` leads from the pointer to the upwelling, and `before` is what a canceled drag restores.
 data Drag { pointer: Int, index: Int, offset: Point, before: Upwellings }
 
-live slot = storage.slot("logbook", Logbook())
+live slot = storage.slot("logbook", Logbook(), on.outside_change: catch_up())
 pub live book = @slot.value
 
 pub var number: LakeNumber = number_in_address() else @book.last_lake
 pub live entry = lakes.entry(@number)
 pub live lake = lakes.lake(@number)
 
-pub var upwellings = @book.resume(@number, @lake).upwellings
+// Another tab may save this lake too, so `seen` is what this one last read or wrote.
+live saved = @book.resume(@number, @lake)
+var seen = @saved
+
+// How often the upwellings have come from the logbook, and not from a move in this tab.
+pub var times_resumed = 0
+
+pub var upwellings = @saved.upwellings
 pub live crust = Crust.over(@upwellings)
 pub live matched_count = @lake.sketch.matched_count(@crust)
 
 pub live is_untouched = @upwellings == @lake.start
-
-// Taking a hint back doesn't make the player forget it, so only a win clears this.
-var was_helped = @book.resume(@number, @lake).was_helped
 
 var history = undo.History<Upwellings>.new()
 pub live can_undo = @history.can_undo() and not has_won()
@@ -40,7 +44,7 @@ var drag: Drag? = none
 pub live is_dragging = @drag is not none
 
 // Apart from a drag that's under way, the player sees just what the logbook has.
-tested claim (@drag?.before else @upwellings) == @book.resume(@number, @lake).upwellings
+tested claim (@drag?.before else @upwellings) == @saved.upwellings
 
 // The upwelling that was taken hold of last.
 pub var chosen: Int? = none
@@ -76,16 +80,27 @@ pub fn toggle_guides() {
 fn number_in_address() -> LakeNumber? { LakeNumber.of(try router.query("lake")?.to_int()) }
 
 pub fn open(next: LakeNumber) {
+  @slot.change(it => it.visit(next))
+  @number = next
+  resume()
+  router.replace("?lake={next}")
+}
+
+fn resume() {
   @drag = none
   @chosen = none
   @notice = ""
-  @number = next
-  attempt = @book.resume(next, @lake)
-  @upwellings = attempt.upwellings
-  @was_helped = attempt.was_helped
+  @seen = @saved
+  @upwellings = @saved.upwellings
+  @times_resumed += 1
   forget_moves()
-  @slot.change(it => it.visit(next))
-  router.replace("?lake={next}")
+}
+
+// Follows another tab that has played this lake. One that plays a different lake disturbs nothing.
+fn catch_up() {
+  if @saved == @seen { return }
+  resume()
+  @notice = "This lake was played in another tab, and is now as it was left there."
 }
 
 // The last lake leads back to the first.
@@ -105,9 +120,8 @@ pub fn take_hint() {
   if has_won() { return }
   before = copy @upwellings
   @chosen = give_hint(edit @upwellings, @lake.yesterday) else return
-  @was_helped = true
   @notice = "One of yesterday's upwellings sat in the white circle. It's anchored there now."
-  finish_move(before)
+  finish_move(before, is_hint: true)
 }
 
 pub fn start_over() {
@@ -117,7 +131,6 @@ pub fn start_over() {
   @chosen = none
   @notice = ""
   if is_replay {
-    @was_helped = false
     forget_moves()
     save()
   } else {
@@ -179,12 +192,10 @@ pub fn nudge(step: Point) {
   if @is_dragging or has_won() or not try_to_choose(index) { return }
   before = copy @upwellings
   slide(edit @upwellings, index, before.all[index].spot.point() + step)
-  if @last_nudged == index {
-    save()
-  } else if @upwellings != before {
-    finish_move(before)
-    @last_nudged = index
-  }
+  if @upwellings == before { return }
+  if @last_nudged != index { @history.record(before) }
+  @last_nudged = index
+  save()
 }
 
 fn forget_moves() {
@@ -192,15 +203,24 @@ fn forget_moves() {
   @last_nudged = none
 }
 
-fn finish_move(before: Upwellings) {
+fn finish_move(before: Upwellings, is_hint: Bool = false) {
   if @upwellings == before { return }
   @history.record(before)
   @last_nudged = none
-  save()
+  save(is_hint: is_hint)
 }
 
-fn save() {
-  (played, puzzle) = (@number, @lake)
-  attempt = Attempt { upwellings: @upwellings, was_helped: @was_helped }
-  @slot.change(it => it.write(played, puzzle, attempt))
+// The logbook remembers a hint until the lake is won, so only the hint's own move reports it.
+fn save(is_hint: Bool = false) {
+  (played, puzzle, expected) = (@number, @lake, @seen)
+  attempt = Attempt { upwellings: @upwellings, was_helped: is_hint }
+
+  // A tab that was frozen may have missed another's saves, and then it gives up its move.
+  was_written = @slot.change(it => {
+    is_current = it.resume(played, puzzle) == expected
+    if is_current { it.write(played, puzzle, attempt) }
+    is_current
+  })
+
+  if was_written { @seen = @saved } else { catch_up() }
 }

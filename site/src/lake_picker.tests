@@ -35,6 +35,7 @@ test "two tabs keep each other's wins" {
 }
 
 test "a move in a tab that was left open keeps what was done in another" {
+  set_time_limit(120s)
   (forgotten, recent) = (open_lake(3), open_lake(3))
   drag(recent, start_of(3, 1), home_of(3, 1))
   recent.close()

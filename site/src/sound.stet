@@ -40,9 +40,13 @@ pub action wake() {
 
 task chime {
   loop {
-    (number, matched, was_won) = (game.number, game.matched_count, game.has_won())
-    await until game.number != number or game.matched_count != matched or game.has_won() != was_won
-    if game.number != number { continue }
+    (resumed, matched, was_won) = (game.times_resumed, game.matched_count, game.has_won())
+    await until game.times_resumed != resumed
+      or game.matched_count != matched
+      or game.has_won() != was_won
+
+    // Opening a lake is silent, and so is following another tab.
+    if game.times_resumed != resumed { continue }
     if game.has_won() {
       for i, step in [0, 3, 5, 7, 8, 10] { ring(step, 0.09 * F64(i), 2.4) }
     } else if game.matched_count > matched {

@@ -47,8 +47,29 @@ test "a hint still counts after a reset and a reload" {
 test "a hint counts in another tab that has the same lake open" {
   (first, second) = (open_lake(2), open_lake(2))
   first.click("Hint")
+  second.click("Reset")
   for i in 1..=2 { drag(second, start_of(2, i), home_of(2, i)) }
   expect second.texts(css(".mark-helped")) == ["2"]
+}
+
+test "another tab clears Undo if it plays the same lake, and not if it plays a different one" {
+  set_time_limit(120s)
+  (first, second) = (open_lake(2), open_lake(1))
+  drag(first, start_of(2, 1), home_of(2, 1))
+  second.click("Hint")
+  expect first.is_enabled("Undo") and not first.is_visible(css(".notice"))
+  second.click("Lake 2, Three Ways, not matched yet")
+  second.click("Reset")
+  expect first.is_disabled("Undo") and first.has_text(css(".notice"), "another tab")
+}
+
+test "moves and hints still count when nothing can be saved" {
+  tab = open_lake(2)
+  tab.set_storage_full(true)
+  tab.click("Hint")
+  tab.click("Undo")
+  for i in 1..=2 { drag(tab, start_of(2, i), home_of(2, i)) }
+  expect tab.texts(css(".mark-helped")) == ["2"]
 }
 
 test "a hint on one lake doesn't count against another" {
