@@ -54,6 +54,17 @@ test "a random lake is a wild one, and its address leads back to it" {
   expect heading(tab) == before
 }
 
+test "a friend gets the same wild lake from the address that a returning player sees" {
+  tab = open_lake(1)
+  tab.click("Random lake")
+  tab.visit("/")
+  expect heading(tab)[1] == "Wild Lake" and tab.has_text(css(".story"), "send its address")
+  (shown, address) = (heading(tab), tab.address())
+  tab.store(:local, "logbook", none)
+  tab.visit(address)
+  expect heading(tab) == shown
+}
+
 test "a bad address and a damaged logbook lead to the first lake" {
   tab = open_lake(1000)
   expect heading(tab) == ["Lake 1", "First Light"]
