@@ -21,6 +21,9 @@ pub var number: LakeNumber = number_in_address() else @book.last_lake
 pub live entry = lakes.entry(@number)
 pub live lake = lakes.lake(@number)
 
+// However the player got here, the address can be shared.
+tested claim number_in_address() == @number
+
 // Another tab may save this lake too, so `seen` is what this one last read or wrote.
 live saved = @book.resume(@number, @lake)
 var seen = @saved
