@@ -17,6 +17,7 @@ It's written in Stet, whose pages are experimental. It has only been tried in Ch
 - An upwelling that's ringed with rock is anchored in one of yesterday's places. Most lakes start with one or more.
 - **Guides** draws the reflections or circles that you could draw yourself from what's showing. **Hint** anchors one more upwelling.
 - By keyboard, N chooses an upwelling and the arrows move it, farther with Shift. The ? button lists the other keys.
+- The front address opens the lake that you last played, and so does one with no such lake. The address then names it.
 - The browser remembers how you left each lake, and your best result there. A hint counts until the lake is won, even if you undo it or go on in another tab.
 - Tabs that show the same lake follow each other's moves, and a move in one clears Undo in the rest. A tab that slept through such a move catches up in place of its own next one, and says so.
 

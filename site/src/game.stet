@@ -82,11 +82,16 @@ pub fn toggle_guides() {
 
 fn number_in_address() -> LakeNumber? { LakeNumber.of(try router.query("lake")?.to_int()) }
 
+task show_number_in_address {
+  restart on @number
+
+  router.replace("?lake={@number}")
+}
+
 pub fn open(next: LakeNumber) {
   @slot.change(it => it.visit(next))
   @number = next
   resume()
-  router.replace("?lake={next}")
 }
 
 fn resume() {
