@@ -16,10 +16,26 @@ fn images(upwellings: Upwellings, index: Int) -> List<Spot> {
   })
 }
 
+// Each upwelling is in yesterday's place, and the lake's own anchors are still anchored.
+fn as_yesterday(lake: Lake) -> Upwellings {
+  var list = copy lake.start.all
+  for i, home in lake.yesterday.spots() { list[i].spot = home }
+  Upwellings.of(list) else panic("yesterday's places have room")
+}
+
 test "an upwelling is shown its neighbor's reflection, even if another in its plate is nearer" {
   upwellings = loose_at([(-70, -150), (300, -200), (30, -190)])
   expect images(upwellings, 1) == [Spot { x: 70, y: -150 }]
   expect images(upwellings, 0) == [Spot { x: -30, y: -190 }]
+}
+
+test "an anchor that's in line with a stroke isn't taken for the neighbor across it" {
+  // The anchor is at (11, -199), straight on from the stroke between upwellings 2 and 3.
+  lake = lakes.lake(635)
+  upwellings = as_yesterday(lake)
+  for guide in for_upwelling(lake.sketch, upwellings, 2) {
+    expect guide is :reflection(line) and Spot.near(line.to) == upwellings.all[2].spot
+  }
 }
 
 test "nothing is reflected from a plate of the sketch that's still empty" {
