@@ -1,7 +1,7 @@
 import random
 import vectors { vec2 }
 import ./crust { Crust }
-import ./helpers { loose_at }
+import ./helpers { Offset, crowd, loose_at }
 import ./lakes
 import ./maker { Lake }
 import ./sliding { slide }
@@ -50,19 +50,44 @@ test "a junction's circle goes through the nearest other upwelling" {
   expect for_upwelling(sketch, upwellings, 3).is_empty()
 }
 
-test "in a matched lake, every guide passes through the upwelling" {
-  for number in 1..=60 {
-    lake = lakes.lake(number)
-    for i, spot in lake.yesterday.spots() {
-      shown = for_upwelling(lake.sketch, lake.yesterday, i)
-      expect not shown.is_empty()
-      for guide in shown {
-        match guide {
-          :reflection(line) | :tie(line) => expect distance(line.to, spot.point()) < 0.1
-          :circle(disc) => expect distance(disc.center, spot.point()).is_near(disc.radius, 0.1)
-        }
+// Each guide passes through its upwelling, and each tie joins mirror images in its own stroke.
+fn expect_true_guides(sketch: Sketch, matching: Upwellings) {
+  for i, spot in matching.spots() {
+    shown = for_upwelling(sketch, matching, i)
+    expect not shown.is_empty()
+    for guide in shown {
+      match guide {
+        :reflection(line) | :tie(line) => expect distance(line.to, spot.point()) < 0.1
+        :circle(disc) => expect distance(disc.center, spot.point()).is_near(disc.radius, 0.1)
       }
     }
+  }
+
+  ties = for_whole_lake(sketch, matching)
+  expect ties.size == sketch.clues.size
+  for i, clue in sketch.clues {
+    if clue is :stroke(line) {
+      expect ties[i] is :tie(tie) and distance(line.reflect(tie.from), tie.to) < 0.1
+    }
+  }
+}
+
+test "the guides are true in every lake that's matched" {
+  set_time_limit(120s)
+  for number in 1..=lakes.last_lake {
+    lake = lakes.lake(number)
+    expect_true_guides(lake.sketch, lake.yesterday)
+    expect_true_guides(lake.sketch, as_yesterday(lake))
+  }
+}
+
+type Step = Int where -3 <= it <= 3
+
+// On so coarse a grid, upwellings are often in line with a stroke or a junction.
+test "they're true when upwellings line up, too" (steps: [(Step, Step)]) {
+  upwellings = crowd(steps.map(((x, y)) => (Offset(100 * x), Offset(100 * y))))
+  if upwellings.count() > 1 {
+    expect_true_guides(Sketch.of_cracks(Crust.over(upwellings), []), upwellings)
   }
 }
 
