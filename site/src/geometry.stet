@@ -86,6 +86,9 @@ pub fn Segment.reflect(self, point: Point) -> Point { @at(@closest_share(point))
 pub fn Segment.has_on_right(self, point: Point) -> Bool { (@to - @from).cross(point - @from) > 0.0 }
 
 pub fn Segment.crosses(self, other: Segment) -> Bool {
-  @has_on_right(other.from) != @has_on_right(other.to)
+  // Rounding can put the ends of two segments that are in line on any side, however far apart.
+  are_in_range = distance(@at(0.5), other.at(0.5)) <= (@length() + other.length()) / 2.0
+  are_in_range
+    and @has_on_right(other.from) != @has_on_right(other.to)
     and other.has_on_right(@from) != other.has_on_right(@to)
 }

@@ -59,9 +59,14 @@ type View = clear | misty | blocked
 // What lies between a point and the middle of a stroke: nothing, steam or another stroke.
 fn view_of(line: Segment, point: Point, sketch: Sketch) -> View {
   sight = Segment { from: point, to: line.at(0.5) }
-  if sketch.clues.any(clue => clue is :stroke(other) and other != line and other.crosses(sight)) {
+  if sketch.clues.any(clue => clue is :stroke(other) and other != line and blocks(other, sight)) {
     return :blocked
   }
 
   if sketch.steam.any(cloud => sight.part_inside(cloud) is not none) { :misty } else { :clear }
+}
+
+// Rounding leaves a hairline gap where strokes meet, so one blocks a sight that grazes its end too.
+fn blocks(stroke: Segment, sight: Segment) -> Bool {
+  stroke.crosses(sight) or [stroke.from, stroke.to].any(end => sight.distance_to(end) < 0.1)
 }

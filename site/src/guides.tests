@@ -81,6 +81,12 @@ test "the guides are true in every lake that's matched" {
   }
 }
 
+test "a far stroke that points straight at an upwelling doesn't hide it" {
+  // One points through (200, 100), at the middle of that upwelling's shortest stroke.
+  upwellings = crowd([(200, 100), (300, -100), (-100, 0), (300, 100), (200, 300), (300, 200)])
+  expect_true_guides(Sketch.of_cracks(Crust.over(upwellings), []), upwellings)
+}
+
 type Step = Int where -3 <= it <= 3
 
 // On so coarse a grid, upwellings are often in line with a stroke or a junction.
