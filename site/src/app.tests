@@ -16,6 +16,13 @@ test "on a phone, the lake and its buttons fit, and a notice doesn't move them" 
   expect is_won(tab)
 }
 
+test "on a small phone, the Reset button isn't cut off" {
+  tab = open_lake(1)
+  tab.resize(320, 568)
+  reset = tab.bounding_box("Reset")
+  expect reset.x + reset.width <= 320.0
+}
+
 test "on a phone that's turned sideways, the whole lake stays in view" {
   tab = open_lake(1)
   tab.resize(800, 360)
