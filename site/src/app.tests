@@ -1,5 +1,6 @@
 import test_tabs { css }
-import ./browsing { drag, home_of, is_won, open_lake, start_of }
+import vectors { vec2 }
+import ./browsing { drag, home_of, is_won, open_lake, open_nearly_won, start_of }
 
 with test_tabs
 
@@ -21,6 +22,22 @@ test "on a small phone, the Reset button isn't cut off" {
   tab.resize(320, 568)
   reset = tab.bounding_box("Reset")
   expect reset.x + reset.width <= 320.0
+}
+
+// The game clips what overflows, so asking whether the page scrolls sideways would find nothing.
+test "no words or controls run off the side of any screen, before or after a win" {
+  set_time_limit(120s)
+  for tab in [open_lake(538), open_nearly_won(413, 1, vec2(0.0, 0.0))] {
+    for (width, height) in [
+      (280, 653), (320, 568), (344, 882), (360, 700), (568, 320), (620, 500), (768, 1024),
+    ] {
+      tab.resize(width, height)
+      expect not tab.overflows_horizontally(css(".tools"))
+      for box in tab.bounding_boxes(css("main :is(h1, h2, h3, p, button, .lamps)")) {
+        expect box.x >= 0.0 and box.x + box.width <= F64(width)
+      }
+    }
+  }
 }
 
 test "on a phone that's turned sideways, the whole lake stays in view" {
