@@ -295,3 +295,9 @@ canvas.won { cursor: default }
     min-height: 4.5rem;
   }
 }
+
+/* On the narrowest screens, the four tools have room for their words alone. */
+@media (max-width: 22rem) {
+  .tools svg { display: none }
+  .lakes > div { gap: 0.4rem }
+}
