@@ -90,6 +90,16 @@ pub fn Logbook.resume(self, number: LakeNumber, lake: Lake) -> Attempt {
     not each.is_anchored or lake.yesterday.spots().has(each.spot)
   }
 
+  // Starting afresh every time would meet the claims above. This one says that progress is kept.
+  claim if @attempts.get(number) is some(left) {
+    result == left
+      or left.upwellings.all.size != lake.start.all.size
+      or (any each in lake.start.all { each.is_anchored and not left.upwellings.all.has(each) })
+      or (any each in left.upwellings.all {
+        each.is_anchored and not lake.yesterday.spots().has(each.spot)
+      })
+  }
+
   if @attempts.get(number) is some(saved) and fits(saved.upwellings, lake) { return saved }
   Attempt { upwellings: lake.start }
 }
