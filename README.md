@@ -11,15 +11,25 @@ It's written in Stet, whose pages are experimental. It has only been tried in Ch
     stet prove          # proves the claims
     stet release        # writes the site to site/dist
 
+## Open questions
+
+The spec leaves these open, and each says what the game does today.
+
+- **Is a blank part of the sketch a clue?** It isn't here, so an extra crack or junction never stops a win. Lake 10 and some wild lakes can be won with more cracks than yesterday had.
+- **Should a damaged logbook keep its marks?** One bad entry sets all of it aside, and the player starts from nothing without being told. The game can't save such an entry, but raising `min_gap` or lowering `reach` would make some. The old text stays in the browser, under `logbook.unread`.
+- **Should Undo last longer?** A reload clears it, and so does any lake's button, even the current one's. A layout that was reset is then gone. Play again can't be undone either.
+- **Should there be a way back to a wild lake?** Its progress is kept, but once the player leaves, only its number leads there. The Back button doesn't.
+- **Should copying the hints earn a full mark?** It does, if the player wins with hints, presses Play again and puts the upwellings back from memory.
+
 ## Playing
 
 - Drag an upwelling, or any part of its plate. A clue turns from dashed to solid when it's matched, and you win by letting go with all of them matched.
 - An upwelling that's ringed with rock is anchored in one of yesterday's places. Most lakes start with one or more.
 - **Guides** draws the reflections or circles that you could draw yourself from what's showing. **Hint** anchors one more upwelling.
 - By keyboard, N chooses an upwelling and the arrows move it, farther with Shift. The ? button lists the other keys.
-- The front address opens the lake that you last played, and so does one with no such lake. The address then names it.
+- An address that names no lake opens the one that you last played, and then names it.
 - The browser remembers how you left each lake, and your best result there. A hint counts until the lake is won, even if you undo it or go on in another tab.
-- Tabs that show the same lake follow each other's moves, and a move in one clears Undo in the rest. A tab that slept through such a move catches up in place of its own next one, and says so.
+- Tabs that show the same lake follow each other's moves, and a move in one clears Undo in the rest. If the browser had frozen a tab meanwhile, your first move there is dropped while it catches up, and it says so.
 
 ## The rules, and how each is checked
 
@@ -37,7 +47,6 @@ The lake is 920 units across. A proof says nothing about a call that panics, or 
 - Proved: a sketch's strokes are the cracks with every cloud cut out of them. The cut that one cloud makes in one crack is only tested, and so is measuring distances. Both are compared with a walk along generated lines.
 - Only tested: that each of the 999 sketches shows all that could be seen of yesterday, and nothing under the steam.
 - Only tested, on a few lakes: that the page announces the win, and paints each ring, stroke and cloud at the size that's judged, with just the matched clues solid.
-- The brief doesn't say whether a blank part of the sketch is a clue. Here it isn't, so an extra crack never stops a win.
 
 **The maker discards patterns with cracks too short to see or match.**
 - Checked each time that a lake is made, and proved never to be skipped: no crack or stroke is under 60 units, yesterday's upwellings match the sketch, and the starting ones don't.
@@ -45,18 +54,22 @@ The lake is 920 units across. A proof says nothing about a call that panics, or 
 
 **A lake's number always leads to the same lake,** since shared addresses and saved progress hold nothing else about it.
 - Only tested: all 999 are pinned by fingerprints in lakes.tests, and two wild ones are checked in a browser too. A change to a seed, a recipe or the maker that moves a lake fails there.
+- Only tested, after each event of every page test: the address names the lake that's showing.
 
 **Only a win earns a mark, and playing never lowers one.**
 - Proved: the logbook judges each attempt itself. A match marks that lake, as unaided only if no hint counts against it or it already was. Nothing else changes a mark, and a saved hint isn't forgotten before a win.
-- Proved: a lake is resumed with the right number of upwellings and all of its starting anchors, and any other anchor is in one of yesterday's places.
-- Checked when the page loads: a logbook that's damaged, or whose upwellings are crowded or ashore, is set aside whole.
-- Only tested: that the game saves after each move, and gives the logbook the right lake and attempt, and that progress from the first version still loads.
+- Only tested: that the game gives the logbook the right lake and attempt, and tells it of each hint.
+
+**A lake is as you left it.**
+- Proved: the logbook gives a lake back as it was saved, if that fits. To fit, it needs the right number of upwellings and all of its starting anchors, with any other anchor in one of yesterday's places. One that doesn't fit is never resumed.
+- Checked when the page loads: a logbook that's damaged, or whose upwellings are crowded or ashore, is set aside whole, marks included.
+- Only tested: that each move is saved, that a tab shows what the logbook has and never saves over moves that it hasn't seen, and that progress from the first version still loads. The browser has no lock on its storage, so of two saves within a few milliseconds, one may be lost.
 
 **Hints finish a lake.**
 - Proved: a hint that's given anchors one loose upwelling in one of yesterday's places, and moves no other.
 - Only tested: that there's always one to give, and that the last one wins.
 
-The guides and the controls are only tested. No test listens to the sound.
+The guides and the controls are only tested, the guides on all 999 lakes once they're matched. No test listens to the sound.
 
 ## The code
 
