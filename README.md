@@ -15,20 +15,19 @@ It's written in Stet, whose pages are experimental. It has only been tried in Ch
 
 The spec leaves these open, and each says what the game does today.
 
-- **Is a blank part of the sketch a clue?** It isn't here, so an extra crack or junction never stops a win. Lake 10 and some wild lakes can be won with more cracks than yesterday had.
 - **Should a damaged logbook keep its marks?** One bad entry sets all of it aside, and the player starts from nothing without being told. The game can't save such an entry, but raising `min_gap` or lowering `reach` would make some. The old text stays in the browser, under `logbook.unread`.
 - **Should Undo last longer?** A reload clears it, and so does any lake's button, even the current one's. A layout that was reset is then gone. Play again can't be undone either.
 - **Should there be a way back to a wild lake?** Its progress is kept, but once the player leaves, only its number leads there. The Back button doesn't.
-- **Should copying the hints earn a full mark?** It does, if the player wins with hints, presses Play again and puts the upwellings back from memory.
 
 ## Playing
 
 - Drag an upwelling, or any part of its plate. A clue turns from dashed to solid when it's matched, and you win by letting go with all of them matched.
+- Blank sketch is no clue, so extra cracks and junctions never stop a win.
 - An upwelling that's ringed with rock is anchored in one of yesterday's places. Most lakes start with one or more.
 - **Guides** draws the reflections or circles that you could draw yourself from what's showing. **Hint** anchors one more upwelling.
 - By keyboard, N chooses an upwelling and the arrows move it, farther with Shift. The ? button lists the other keys.
 - An address that names no lake opens the one that you last played, and then names it.
-- The browser remembers how you left each lake, and your best result there. A hint counts until the lake is won, even if you undo it or go on in another tab.
+- The browser remembers how you left each lake, and your best result there. A hint counts until the lake is won, even if you undo it or go on in another tab. Winning without hints after Play again earns the full mark.
 - Tabs that show the same lake follow each other's moves, and a move in one clears Undo in the rest. If the browser had frozen a tab meanwhile, your first move there is dropped while it catches up, and it says so.
 
 ## The rules, and how each is checked
