@@ -6,12 +6,23 @@ import ./lakes
 import ./logbook { Attempt, Logbook }
 import ./upwellings { Upwellings }
 
+// Lake 999 is one drag from a win, since its last upwelling belongs at (30, -200).
+pub const first_version_logbook: [u8] = embed "samples/logbook.json"
+
 // Painting is slow without a GPU, so the tests ask for few frames and for lava that holds still.
 pub fn open_lake(number: Int) -> BrowserTab {
   tab = open_blank_tab()
   tab.set_frame_rate(10)
   tab.set_reduced_motion(true)
   tab.visit("/?lake={number}")
+  tab
+}
+
+// Opens "/" in a browser that has this text saved as its logbook.
+pub fn open_saved(logbook: Str) -> BrowserTab {
+  tab = open_lake(1)
+  tab.store(:local, "logbook", logbook)
+  tab.visit("/")
   tab
 }
 
@@ -24,10 +35,7 @@ pub fn open_nearly_won(number: Int, stray: Int, offset: Point) -> BrowserTab {
   upwellings = Upwellings.of(list) else panic("the stray has no room there")
   var book = Logbook()
   book.write(number, lake, Attempt { upwellings })
-  tab = open_lake(number)
-  tab.store(:local, "logbook", json.encode(book))
-  tab.reload()
-  tab
+  open_saved(json.encode(book))
 }
 
 // The canvas is 1,080 units wide, with the lake's center in its middle.
@@ -71,6 +79,8 @@ pub fn start_of(number: Int, index: Int) -> Point {
 pub fn home_of(number: Int, index: Int) -> Point {
   lakes.lake(number).yesterday.all[index].spot.point()
 }
+
+pub fn heading(tab: BrowserTab) -> List<Text> { tab.texts(css(".heading > *")) }
 
 pub fn tally(tab: BrowserTab) -> Text { tab.texts(css(".tally p")).join("") }
 

@@ -1,10 +1,10 @@
-import test_tabs { BrowserTab, css }
+import test_tabs { css }
 import vectors { vec2 }
-import ./browsing { drag, has_upwelling, home_of, is_won, open_lake, start_of, tally }
+import ./browsing {
+  drag, first_version_logbook, has_upwelling, heading, home_of, is_won, open_lake, start_of, tally,
+}
 
 with test_tabs
-
-fn heading(tab: BrowserTab) -> List<Text> { tab.texts(css(".heading > *")) }
 
 test "a win marks its lake, and leads to the next" {
   tab = open_lake(1)
@@ -81,9 +81,6 @@ test "a shared address leads to the lake that was published" {
     expect has_upwelling(tab, point)
   }
 }
-
-// Lake 999 is one drag from a win, since its last upwelling belongs at (30, -200).
-const first_version_logbook: [u8] = embed "samples/logbook.json"
 
 test "progress that the first version saved can be finished, and the last lake leads to the first" {
   tab = open_lake(1)
