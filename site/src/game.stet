@@ -14,7 +14,7 @@ import ./upwellings { Upwellings }
 // `offset` leads from the pointer to the upwelling, and `before` is what a canceled drag restores.
 data Drag { pointer: Int, index: Int, offset: Point, before: Upwellings }
 
-live slot = storage.slot("logbook", Logbook(), on.outside_change: catch_up())
+live slot = storage.slot("logbook", Logbook(), from_text: Logbook.read, on.outside_change: catch_up())
 pub live book = @slot.value
 
 pub var number: LakeNumber = number_in_address() else @book.last_lake

@@ -39,6 +39,8 @@ pub fn Logbook.new() -> Logbook {
   Logbook {}
 }
 
+pub fn Logbook.read(text: Str) -> Logbook? { json.try_decode<Logbook>(text) }
+
 pub fn Logbook.mark(self, number: Int) -> Mark { @marks.get(number) else :unmatched }
 
 pub fn Logbook.visit(edit self, number: LakeNumber) { @last_lake = number }

@@ -1,3 +1,4 @@
+import json
 import ./helpers { loose, loose_at }
 import ./upwellings { Upwelling }
 
@@ -30,4 +31,68 @@ test "an attempt is only resumed if it fits the lake" {
   expect not is_resumed([anchor, loose(-300, 0), loose(-200, 0)])
   expect not is_resumed([loose(300, 0), loose(-300, 0)])
   expect not is_resumed([anchor, Upwelling { ..loose(-300, 0), is_anchored: true }])
+}
+
+// The saved text of a logbook, in parts that can each be damaged. It's the last lake, then the
+// layouts of three lakes, and then the marks of three.
+fn saved_parts() -> List<Text> {
+  var parts: List<Text> = ["413"]
+  for number in [2, 413, 46] {
+    parts.push(json.encode((number, Attempt { upwellings: lakes.lake(number).start })))
+  }
+
+  parts + [`[1,"unaided"]`, `[46,"helped"]`, `[500,"unaided"]`]
+}
+
+fn read_parts(parts: [Text]) -> Logbook {
+  (layouts, marks) = (parts[1..4].join(","), parts[4..].join(","))
+  text = "\{\"last_lake\":{parts[0]},\"attempts\":[{layouts}],\"marks\":[{marks}]}"
+  Logbook.read(text) else Logbook()
+}
+
+// Puts `junk` in place of one part. Every other part has to be kept, and no lake may gain anything.
+fn expect_damage_contained(sound: [Text], index: Int, junk: Str) {
+  // No reader could tell this from a mark that the game had saved.
+  if index >= 4 and json.try_decode<(LakeNumber, Mark)>(junk) is not none { return }
+  var parts: List<Text> = sound
+  parts[index] = junk
+  (before, after) = (read_parts(sound), read_parts(parts))
+  expect after.last_lake == 413 or index == 0
+  for i, number in [2, 413, 46] {
+    expect after.attempts.get(number) == before.attempts.get(number) or index == 1 + i
+  }
+
+  for i, number in [1, 46, 500] {
+    expect after.mark(number) == before.mark(number) or index == 4 + i
+  }
+
+  expect after.marks.all((number, mark) => mark == :unmatched or mark == before.mark(number))
+}
+
+test "any other value in place of an entry, or of what it holds, costs no other and gives no mark" (
+  sample: json.Sample,
+) {
+  sound = saved_parts()
+  for junk in [sample.tree().json(), `"unaided"`, `[null,[7,"unaided"]]`] {
+    for index, part in sound {
+      expect_damage_contained(sound, index, junk)
+      if index > 0 {
+        expect_damage_contained(sound, index, "{part.cut(',').0},{junk}]")
+      }
+    }
+  }
+}
+
+test "nor does a slip at any character of an entry, even one that leaves no JSON" {
+  set_time_limit(120s)
+  sound = saved_parts()
+  for index, part in sound {
+    for at in 0..part.size {
+      expect_damage_contained(sound, index, part[..at])
+      for slip in ["", "\"", "[", "]", "\{", "}", ",", ":", "x"] {
+        expect_damage_contained(sound, index, part[..at] + slip + part[at..])
+        expect_damage_contained(sound, index, part[..at] + slip + part[at + 1..])
+      }
+    }
+  }
 }
