@@ -15,7 +15,6 @@ It's written in Stet, whose pages are experimental. It has only been tried in Ch
 
 The spec leaves these open, and each says what the game does today.
 
-- **Should a damaged logbook keep its marks?** One bad entry sets all of it aside, and the player starts from nothing without being told. The game can't save such an entry, but raising `min_gap` or lowering `reach` would make some. The old text stays in the browser, under `logbook.unread`.
 - **Should Undo last longer?** A reload clears it, and so does any lake's button, even the current one's. A layout that was reset is then gone. Play again can't be undone either.
 - **Should there be a way back to a wild lake?** Its progress is kept, but once the player leaves, only its number leads there. The Back button doesn't.
 
@@ -28,6 +27,8 @@ The spec leaves these open, and each says what the game does today.
 - By keyboard, N chooses an upwelling and the arrows move it, farther with Shift. The ? button lists the other keys.
 - An address that names no lake opens the one that you last played, and then names it.
 - The browser remembers how you left each lake, and your best result there. A hint counts until the lake is won, even if you undo it or go on in another tab. Winning without hints after Play again earns the full mark.
+- If some saved progress can't be read, only that is dropped: one lake's layout, one mark, or the number of the last lake. A lake whose layout is dropped starts afresh, owes no hint and keeps its mark. A notice beside the story says so until your next move, even after a reload, and the damaged text stays in the browser, under `logbook.unread`.
+- A layout that can be read but doesn't fit its lake is dropped in the same way, when that lake is next shown.
 - Tabs that show the same lake follow each other's moves, and a move in one clears Undo in the rest. If the browser had frozen a tab meanwhile, your first move there is dropped while it catches up, and it says so.
 
 ## The rules, and how each is checked
@@ -56,13 +57,18 @@ The lake is 920 units across. A proof says nothing about a call that panics, or 
 - Only tested, after each event of every page test: the address names the lake that's showing.
 
 **Only a win earns a mark, and playing never lowers one.**
-- Proved: the logbook judges each attempt itself. A match marks that lake, as unaided only if no hint counts against it or it already was. Nothing else changes a mark, and a saved hint isn't forgotten before a win.
+- Proved: the logbook judges each attempt itself. A match marks that lake, as unaided only if no hint counts against it or it already was. Nothing else changes a mark once it's been read, and no move makes the logbook forget a saved hint before a win.
 - Only tested: that the game gives the logbook the right lake and attempt, and tells it of each hint.
 
 **A lake is as you left it.**
 - Proved: the logbook gives a lake back as it was saved, if that fits. To fit, it needs the right number of upwellings and all of its starting anchors, with any other anchor in one of yesterday's places. One that doesn't fit is never resumed.
-- Checked when the page loads: a logbook that's damaged, or whose upwellings are crowded or ashore, is set aside whole, marks included.
 - Only tested: that each move is saved, that a tab shows what the logbook has and never saves over moves that it hasn't seen, and that progress from the first version still loads. The browser has no lock on its storage, so of two saves within a few milliseconds, one may be lost.
+
+**Damage to one saved entry never costs another, and never gives a mark.**
+- Proved, of the entries that were found in a damaged logbook: each lake keeps a layout and a mark if it had one that could be read, and gets none that wasn't saved for it. Of two marks for one lake, it keeps the lower.
+- Proved: a layout that's dropped for not fitting leaves its lake at the start with no hint owed, and changes no mark and no other layout.
+- Only tested: finding the entries, with generated JSON in place of each and a slip at each character, and in a text that's cut short. So are the notice, the copy of the text, and that a hint's anchor counts as a hint whatever else was saved.
+- Damage that leaves a sound entry, such as a mark whose 46 has become 45, can't be told from what the game saves.
 
 **Hints finish a lake.**
 - Proved: a hint that's given anchors one loose upwelling in one of yesterday's places, and moves no other.
@@ -78,7 +84,7 @@ It's all in site/src.
 |-|-|
 | geometry, upwellings, border, crust | Divide the lake into plates |
 | sketch, maker, lakes | Make the puzzles, and judge a match |
-| sliding, hints, guides, logbook | Hold the other rules |
+| sliding, hints, guides, logbook, salvage | Hold the other rules |
 | game | Holds the state, and the moves that change it |
 | app, lake_view, panel, toolbar, lake_picker, help, keys, sound | Are the page and its controls |
 | paint/ | Paints the canvas |

@@ -1,9 +1,13 @@
 // What the player sees when the saved logbook is damaged.
+import json
 import test_tabs { BrowserTab, css }
 import vectors { vec2 }
 import ./browsing {
-  drag, first_version_logbook, has_upwelling, heading, open_lake, open_saved, start_of, tally,
+  drag, first_version_logbook, has_upwelling, heading, home_of, is_won, open_lake, open_saved,
+  start_of, tally,
 }
+import ./lakes
+import ./logbook { Attempt, Logbook }
 
 with test_tabs
 
@@ -56,4 +60,72 @@ test "there's no notice with a sound logbook, or with none" {
   expect not tells_of_loss(tab)
   drag(tab, vec2(250.0, -250.0), vec2(30.0, -200.0))
   expect tab.stored(:local, "logbook.unread") is none
+}
+
+test "a damaged number for the last lake costs only itself" {
+  tab = open_saved(sample_with(`"last_lake": 999`, `"last_lake": 1000`))
+  expect heading(tab)[0] == "Lake 1" and tells_of_loss(tab) and marks(tab) == (["1"], ["2"])
+  tab.visit("/?lake=999")
+  expect has_upwelling(tab, vec2(250.0, -250.0))
+}
+
+// Lake 1 has been won with a hint, and has a hint that counts against its next win.
+fn hinted_logbook() -> Text {
+  lake = lakes.lake(1)
+  var book = Logbook()
+  book.write(1, lake, Attempt { upwellings: lake.yesterday, was_helped: true })
+  book.write(1, lake, Attempt { upwellings: lake.start, was_helped: true })
+  json.encode(book)
+}
+
+test "a lake whose layout is dropped keeps its mark and owes no hint" {
+  set_time_limit(120s)
+
+  // The first puts an upwelling ashore. The second moves the anchor, and so fits some other lake.
+  for (part, junk) in [(`"x":-326`, `"x":-999`), (`"x":154`, `"x":155`)] {
+    damaged = hinted_logbook().replace(part, junk)
+    tab = open_saved(damaged)
+    expect tells_of_loss(tab) and marks(tab) == ([], ["1"]) and tab.is_disabled("Reset")
+    drag(tab, start_of(1, 1), home_of(1, 1))
+    expect marks(tab) == (["1"], []) and not tells_of_loss(tab)
+    expect tab.stored(:local, "logbook.unread") == damaged
+    tab.close()
+  }
+}
+
+test "damage can't pass off a hint's anchor as the player's own work" {
+  tab = open_saved(sample_with(`"was_helped"`, `"was_yelped"`))
+  drag(tab, vec2(250.0, -250.0), vec2(30.0, -200.0))
+  expect marks(tab) == (["1"], ["2", "999"])
+}
+
+test "the notice shows beside a win too, and outlasts all but a move" {
+  set_time_limit(120s)
+  tab = open_lake(1)
+  tab.click("Hint")
+  damaged = (tab.stored(:local, "logbook") else "").replace(`"marks":[`, `"marks":[null,`)
+  tab.store(:local, "logbook", damaged)
+  tab.reload()
+  expect is_won(tab) and tells_of_loss(tab)
+  tab.click("Next lake")
+  tab.click("Guides")
+  tab.reload()
+  expect tells_of_loss(tab) and tab.stored(:local, "logbook.unread") == damaged
+  tab.click("Hint")
+  expect not tells_of_loss(tab) and marks(tab) == ([], ["1"])
+}
+
+test "damage that comes while the page is open costs no more, even if the tab doesn't hear it" {
+  set_time_limit(120s)
+  damaged = sample_with(`"helped"`, `"gold"`)
+  for is_heard in [true, false] {
+    tab = open_saved(`{"last_lake":3}`)
+    tab.store(:local, "logbook.unread", none)
+    tab.store(:local, "logbook", damaged, is_heard: is_heard)
+    tab.click("Hint")
+    expect tab.stored(:local, "logbook.unread") == damaged
+    tab.visit("/?lake=999")
+    expect marks(tab) == (["1"], []) and has_upwelling(tab, vec2(250.0, -250.0))
+    tab.close()
+  }
 }

@@ -14,7 +14,7 @@ import ./upwellings { Upwellings }
 // `offset` leads from the pointer to the upwelling, and `before` is what a canceled drag restores.
 data Drag { pointer: Int, index: Int, offset: Point, before: Upwellings }
 
-live slot = storage.slot("logbook", Logbook(), from_text: Logbook.read, on.outside_change: catch_up())
+live slot = storage.slot("logbook", Logbook(), from_text: read_book, on.outside_change: catch_up())
 pub live book = @slot.value
 
 pub var number: LakeNumber = number_in_address() else @book.last_lake
@@ -88,8 +88,33 @@ task show_number_in_address {
   router.replace("?lake={@number}")
 }
 
+fn read_book(text: Str) -> Logbook? { Logbook.read(text) }
+
+// Any save replaces the text, so one that's damaged is copied first.
+fn change_book<R: Owned>(make_change: pure fn(edit Logbook) -> R) -> R {
+  if Storage.get(:local, "logbook") is some(text) and Logbook.if_sound(text) is none {
+    keep_text_aside()
+  }
+
+  @slot.change(make_change)
+}
+
+fn keep_text_aside() {
+  _ = Storage.set(:local, "logbook.unread", Storage.get(:local, "logbook"))
+}
+
+// Making every lake would take seconds, so a layout is only held against its lake once that shows.
+task drop_misfit {
+  run while @book.has_misfit(@number, @lake)
+  restart on @number
+
+  (shown, puzzle) = (@number, @lake)
+  keep_text_aside()
+  change_book(it => it.drop_misfit(shown, puzzle))
+}
+
 pub fn open(next: LakeNumber) {
-  @slot.change(it => it.visit(next))
+  change_book(it => it.visit(next))
   @number = next
   resume()
 }
@@ -224,7 +249,7 @@ fn save(is_hint: Bool = false) {
   attempt = Attempt { upwellings: @upwellings, was_helped: is_hint }
 
   // A tab that was frozen may have missed another's saves, and then it gives up its move.
-  was_written = @slot.change(it => {
+  was_written = change_book(it => {
     is_current = it.resume(played, puzzle) == expected
     if is_current { it.write(played, puzzle, attempt) }
     is_current

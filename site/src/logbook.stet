@@ -2,6 +2,7 @@
 import json { Json }
 import ./lakes { LakeNumber }
 import ./maker { Lake }
+import ./salvage { Saved }
 import ./upwellings { Upwellings }
 
 // The best that the player has done on a lake, from worst to best.
@@ -17,11 +18,13 @@ pub Mark is Json
 pub data Attempt { upwellings: Upwellings, was_helped: Bool = false }
 pub Attempt is Json
 
-// Other files can't write these fields, so a mark can only come from `write`.
+// Other files can't write these fields, so a mark can only come from `write` or the saved text.
+// `has_lost_progress` is true from when something couldn't be read until the next move.
 pub type Logbook {
   pub readonly last_lake: LakeNumber = 1,
   attempts: Map<Int, Attempt> = Map(),
   marks: Map<Int, Mark> = Map(),
+  pub readonly has_lost_progress: Bool = false,
 }
   // Playing again never costs a mark, and nothing but `write` earns one.
   claim every method { keeps_marks(old self, self) }
@@ -39,7 +42,66 @@ pub fn Logbook.new() -> Logbook {
   Logbook {}
 }
 
-pub fn Logbook.read(text: Str) -> Logbook? { json.try_decode<Logbook>(text) }
+// Keeps all of the text that can be read.
+pub fn Logbook.read(text: Str) -> Logbook {
+  Logbook.if_sound(text) else Logbook.salvaged(
+    salvage.last_lake(text),
+    salvage.entries<Attempt>(text, "attempts"),
+    salvage.entries<Mark>(text, "marks"),
+  )
+}
+
+// It's strict, since a misspelled "marks" would otherwise read as a logbook that has none.
+pub fn Logbook.if_sound(text: Str) -> Logbook? {
+  book = json.decode_strict<Logbook>(text) catch _ { return none }
+  numbers = book.attempts.keys() + book.marks.keys()
+  if numbers.all(number => LakeNumber.of(number) is not none) { book } else { none }
+}
+
+// A lake with two entries has been given another's by damage, and so it keeps the lower mark and
+// the layout that fits.
+fn Logbook.salvaged(
+  last_lake: LakeNumber?,
+  attempts: [Saved<Attempt>],
+  marks: [Saved<Mark>],
+) -> Logbook {
+  claim result.has_lost_progress and result.last_lake == (last_lake else 1)
+
+  // Each mark that was read is kept, unless a lower one was read too, and there are no others.
+  claim every saved in marks {
+    if saved.value is some(mark) {
+      result.marks.has(saved.number) and Int(result.mark(saved.number)) <= Int(mark)
+    }
+  }
+
+  claim every number, mark in result.marks {
+    any saved in marks { saved.number == number and saved.value == mark }
+  }
+
+  // Each lake whose layout was read has one, and it's one that was saved for that lake.
+  claim every saved in attempts { saved.value is none or result.attempts.has(saved.number) }
+  claim every number, attempt in result.attempts {
+    any saved in attempts { saved.number == number and saved.value == attempt }
+  }
+
+  var book = Logbook { last_lake: last_lake else 1, has_lost_progress: true }
+  for saved in attempts {
+    attempt = saved.value else continue
+    if not book.attempts.has(saved.number)
+        or book.has_misfit(saved.number, lakes.lake(saved.number)) {
+      book.attempts[saved.number] = attempt
+    }
+  }
+
+  for saved in marks {
+    mark = saved.value else continue
+    if not book.marks.has(saved.number) or Int(mark) < Int(book.mark(saved.number)) {
+      book.marks[saved.number] = mark
+    }
+  }
+
+  book
+}
 
 pub fn Logbook.mark(self, number: Int) -> Mark { @marks.get(number) else :unmatched }
 
@@ -62,7 +124,7 @@ pub fn Logbook.write(edit self, number: LakeNumber, lake: Lake, attempt: Attempt
     lake.is_won_by(saved.upwellings) or @attempts.get(number)?.was_helped == true
   }
 
-  claim @last_lake == number
+  claim @last_lake == number and not @has_lost_progress
   claim @attempts.get(number) == Attempt { ..attempt, was_helped: is_helped }
   claim every other: Int { other == number or @mark(other) == (old self).mark(other) }
   claim every other: Int {
@@ -71,6 +133,7 @@ pub fn Logbook.write(edit self, number: LakeNumber, lake: Lake, attempt: Attempt
 
   was_helped = attempt.was_helped or @owes_hint(number, lake)
   @last_lake = number
+  @has_lost_progress = false
   @attempts[number] = Attempt { ..attempt, was_helped }
   earned: Mark = if was_helped { :helped } else { :unaided }
   if lake.is_won_by(attempt.upwellings) and Int(earned) > Int(@mark(number)) {
@@ -78,9 +141,37 @@ pub fn Logbook.write(edit self, number: LakeNumber, lake: Lake, attempt: Attempt
   }
 }
 
-// A hint counts until the lake is won, even if it was taken in another tab.
+// A hint counts until the lake is won, even if it was taken in another tab. Its anchor gives it
+// away even if damage has cleared `was_helped`.
 fn Logbook.owes_hint(self, number: LakeNumber, lake: Lake) -> Bool {
-  @attempts.get(number) is some(saved) and saved.was_helped and not lake.is_won_by(saved.upwellings)
+  saved = @attempts.get(number) else return false
+  has_hint_anchor =
+    saved.upwellings.all.any(each => each.is_anchored and not lake.start.all.has(each))
+  (saved.was_helped or has_hint_anchor) and not lake.is_won_by(saved.upwellings)
+}
+
+// Whether the lake has a saved layout that can't be one of its own.
+pub fn Logbook.has_misfit(self, number: LakeNumber, lake: Lake) -> Bool {
+  @attempts.get(number) is some(saved) and not fits(saved.upwellings, lake)
+}
+
+// The lake starts afresh, and owes no hint.
+pub fn Logbook.drop_misfit(edit self, number: LakeNumber, lake: Lake) {
+  claim if (old self).has_misfit(number, lake) {
+    @attempts.get(number) == Attempt { upwellings: lake.start }
+      and @has_lost_progress
+      and not @owes_hint(number, lake)
+  } else {
+    identical(self, old self)
+  }
+
+  claim every other: Int {
+    other == number or @attempts.get(other) == (old @attempts).get(other)
+  }
+
+  if not @has_misfit(number, lake) { return }
+  @attempts[number] = Attempt { upwellings: lake.start }
+  @has_lost_progress = true
 }
 
 // Where the player left off. An attempt that doesn't fit the lake, as one from another version of

@@ -47,7 +47,7 @@ fn saved_parts() -> List<Text> {
 fn read_parts(parts: [Text]) -> Logbook {
   (layouts, marks) = (parts[1..4].join(","), parts[4..].join(","))
   text = "\{\"last_lake\":{parts[0]},\"attempts\":[{layouts}],\"marks\":[{marks}]}"
-  Logbook.read(text) else Logbook()
+  Logbook.read(text)
 }
 
 // Puts `junk` in place of one part. Every other part has to be kept, and no lake may gain anything.
@@ -94,5 +94,54 @@ test "nor does a slip at any character of an entry, even one that leaves no JSON
         expect_damage_contained(sound, index, part[..at] + slip + part[at + 1..])
       }
     }
+  }
+}
+
+test "a loss is reported unless the text is sound" {
+  sound = json.encode(read_parts(saved_parts()))
+  expect not Logbook.read(sound).has_lost_progress and not Logbook.read("\{}").has_lost_progress
+  for (part, damaged) in [
+    (`:413,`, `:1000,`),
+    (`[500,`, `[1000,`),
+    (`[413,`, `[0,`),
+    (`"marks"`, `"masks"`),
+    (`"was_helped":false`, `"was_helped":null`),
+    (`"helped"`, `"gold"`),
+    (sound, ""),
+  ] {
+    expect Logbook.read(sound.replace(part, damaged)).has_lost_progress
+  }
+}
+
+test "a logbook that's cut short keeps each entry before the cut" {
+  parts = saved_parts()
+  text = json.pretty(json.encode(read_parts(parts)))
+  whole = Logbook.read(text)
+  var kept = 0
+  for size in 0..text.size {
+    book = Logbook.read(text[..size])
+    expect book.has_lost_progress and book.last_lake is 1 | 413
+    expect book.attempts.all((number, attempt) => whole.attempts.get(number) == attempt)
+    expect book.marks.all((number, mark) => mark == :unmatched or mark == whole.mark(number))
+    count = book.attempts.size + book.marks.count((_, mark) => mark != :unmatched)
+    expect count == kept or count == kept + 1
+    kept = count
+  }
+
+  expect kept == 6
+}
+
+test "an entry whose number has become another lake's doesn't replace its layout or raise its mark" {
+  sound = saved_parts()
+  for index in [1, 3] {
+    var parts = copy sound
+    parts[index] = "[413,{parts[index].cut(',').1 else ""}"
+    expect read_parts(parts).attempts.get(413) == read_parts(sound).attempts.get(413)
+  }
+
+  for index in [4, 6] {
+    var parts = copy sound
+    parts[index] = `[46,"unaided"]`
+    expect read_parts(parts).mark(46) == :helped
   }
 }

@@ -34,6 +34,9 @@ pub view Story() {
         <p class="advice">{guide_advice()}</p>
       }
     }
+    if game.book.has_lost_progress {
+      <p class="notice">"Some saved progress couldn't be read."</p>
+    }
   </div>
 }
 
