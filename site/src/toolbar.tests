@@ -1,5 +1,6 @@
 import test_tabs { css }
-import ./browsing { drag, has_upwelling, home_of, is_won, open_lake, start_of }
+import vectors { vec2 }
+import ./browsing { drag, has_upwelling, home_of, is_won, open_lake, start_of, tally }
 
 with test_tabs
 
@@ -21,6 +22,55 @@ test "a reset can be undone, but Undo doesn't reach into another lake" {
   expect has_upwelling(tab, home_of(2, 1))
   tab.click("Lake 1, First Light, not matched yet")
   expect tab.is_disabled("Undo")
+}
+
+const lake_2 = "Lake 2, Three Ways, not matched yet"
+const lake_3 = "Lake 3, Hall of Mirrors, not matched yet"
+
+test "Undo outlasts a press on the lake's own button, and a look at another lake" {
+  set_time_limit(120s)
+  tab = open_lake(3)
+  drag(tab, vec2(38.0, 196.0), vec2(27.0, 43.0))
+  drag(tab, vec2(-13.0, -221.0), vec2(310.0, -119.0))
+  drag(tab, vec2(227.0, 42.0), vec2(-86.0, 282.0))
+  drag(tab, vec2(221.0, -307.0), vec2(218.0, 261.0))
+  expect tally(tab) == "6 of 10 strokes matched"
+  tab.click("Reset")
+  tab.click(lake_3)
+  expect tab.is_enabled("Undo")
+  tab.click(lake_2)
+  expect tab.is_disabled("Undo")
+  tab.click(lake_3)
+  tab.click("Undo")
+  expect tally(tab) == "6 of 10 strokes matched"
+  for _ in 0..4 { tab.click("Undo") }
+  expect tab.is_disabled("Undo") and tab.is_disabled("Reset")
+}
+
+test "the button of the lake that's showing changes nothing" {
+  tab = open_lake(3)
+  tab.press("n")
+  tab.press("shift+left")
+  drag(tab, start_of(3, 0), start_of(3, 0))
+  tab.click(lake_3)
+  expect tab.has_text(css(".notice"), "anchored")
+
+  // The upwelling is still chosen, and its run of nudges goes on.
+  tab.press("shift+left")
+  expect has_upwelling(tab, start_of(3, 1) - vec2(48.0, 0.0))
+  tab.click("Undo")
+  expect tab.is_disabled("Undo") and tab.is_disabled("Reset")
+}
+
+test "another tab's move clears the Undo of a lake that isn't showing" {
+  set_time_limit(120s)
+  first = open_lake(3)
+  drag(first, start_of(3, 1), home_of(3, 1))
+  first.click(lake_2)
+  drag(open_lake(3), start_of(3, 4), start_of(3, 4) + 30.0)
+  first.click(lake_3)
+  expect has_upwelling(first, home_of(3, 1)) and has_upwelling(first, start_of(3, 4) + 30.0)
+  expect first.is_disabled("Undo")
 }
 
 test "hints finish a lake, which is marked for that until it's matched without them" {
