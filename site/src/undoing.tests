@@ -1,0 +1,126 @@
+// Plays three lakes at random, beside a plain model of what Undo should bring back.
+import json
+import random { Rng }
+import test_tabs { BrowserTab, css }
+import vectors { vec2 }
+import ./browsing { drag, is_won, open_lake }
+import ./geometry { Point }
+import ./lakes { LakeNumber }
+import ./logbook { Attempt, Logbook }
+import ./sliding { slide }
+import ./upwellings { Upwellings }
+
+with test_tabs
+
+type Step = move | hint | reset | undo | press(LakeNumber) | move_elsewhere(LakeNumber) | reload
+
+// The steps that make Undo forget have to be rare, or it would never have far to go.
+fn draw_step(edit rng: Rng) -> Step {
+  match rng.below(40) {
+    0..=10 => :move
+    11..=12 => :hint
+    13..=15 => :reset
+    16..=25 => :undo
+    26..=35 => :press(rng.between(1, 3))
+    36..=38 => :move_elsewhere(rng.between(1, 3))
+    else => :reload
+  }
+}
+
+fn draw_offset(edit rng: Rng) -> Point {
+  vec2(F64(rng.between(-30, 30)), F64(rng.between(-30, 30)))
+}
+
+fn saved_book(tab: BrowserTab) -> Logbook { Logbook.read(tab.stored(:local, "logbook") else "\{}") }
+
+// The layouts of lakes 1 to 3. A claim in game.stet ties them to what the tab shows.
+fn saved_layouts(tab: BrowserTab) -> List<Upwellings> {
+  book = saved_book(tab)
+  List.filled_by(3, i => book.resume(i + 1, lakes.lake(i + 1)).upwellings)
+}
+
+// Saves a layout as another tab would.
+fn save_elsewhere(
+  tab: BrowserTab,
+  number: LakeNumber,
+  upwellings: Upwellings,
+  is_heard: Bool = true,
+) {
+  var book = saved_book(tab)
+  book.write(number, lakes.lake(number), Attempt { upwellings })
+  tab.store(:local, "logbook", json.encode(book), is_heard: is_heard)
+}
+
+test "Undo leads back through a lake's own moves, until a reload, Play again or another tab's move" {
+  set_time_limit(240s)
+  tab = open_lake(2)
+  var rng = random.new(11), showing: LakeNumber = 2, undone = 0
+
+  // For each lake, the layouts that Undo leads back through.
+  var earlier = List.filled(3, List<Upwellings>())
+  for _ in 0..150 {
+    (was_won, before, here) = (is_won(tab), saved_layouts(tab), showing - 1)
+    step = draw_step(edit rng)
+    var expected = copy before
+    match step {
+      :move => {
+        point = before[here].all[rng.between(1, before[here].count() - 1)].spot.point()
+        drag(tab, point, point + draw_offset(edit rng))
+      }
+      :hint => tab.press("h")
+      :reset => if was_won {
+        tab.click("Play again")
+      } else if tab.is_enabled("Reset") {
+        tab.click("Reset")
+      }
+      :undo => {
+        tab.press("ctrl+z")
+        if not was_won and earlier[here].pop() is some(layout) {
+          expected[here] = layout
+          undone += 1
+        }
+      }
+      :press(number) => {
+        tab.click(css("button.lake", text: "{number}"))
+        showing = number
+      }
+      :move_elsewhere(number) => {
+        edit layout = expected[number - 1]
+        slide(edit layout, 1, layout.all[1].spot.point() + draw_offset(edit rng))
+        save_elsewhere(tab, number, layout)
+        if layout != before[number - 1] { earlier[number - 1].clear() }
+      }
+      :reload => {
+        tab.reload()
+        for edit layouts in earlier { layouts.clear() }
+      }
+    }
+
+    after = saved_layouts(tab)
+    if after != before and step is :move | :hint | :reset {
+      expected[here] = after[here]
+      if was_won { earlier[here].clear() } else { earlier[here].push(before[here]) }
+    }
+
+    expect after == expected
+    expect is_won(tab) or tab.is_disabled("Undo") == earlier[showing - 1].is_empty()
+  }
+
+  expect undone >= 15
+}
+
+test "a move elsewhere clears Undo even if it's taken back, or if this tab never hears of it" {
+  set_time_limit(120s)
+  tab = open_lake(2)
+  for is_heard in [true, false] {
+    tab.press("n")
+    tab.press("shift+down")
+    expect tab.is_enabled("Undo")
+    tab.click(css("button.lake", text: "3"))
+    left = saved_layouts(tab)[1]
+    save_elsewhere(tab, 2, lakes.lake(2).start, is_heard: is_heard)
+    if is_heard { save_elsewhere(tab, 2, left) }
+    tab.click(css("button.lake", text: "2"))
+    expect tab.is_disabled("Undo") and tab.is_enabled("Reset") == is_heard
+  }
+}
