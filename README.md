@@ -15,7 +15,6 @@ It's written in Stet, whose pages are experimental. It has only been tried in Ch
 
 The spec leaves these open, and each says what the game does today.
 
-- **Should Undo last longer?** A reload clears it, and so does any lake's button, even the current one's. A layout that was reset is then gone. Play again can't be undone either.
 - **Should there be a way back to a wild lake?** Its progress is kept, but once the player leaves, only its number leads there. The Back button doesn't.
 
 ## Playing
@@ -27,9 +26,10 @@ The spec leaves these open, and each says what the game does today.
 - By keyboard, N chooses an upwelling and the arrows move it, farther with Shift. The ? button lists the other keys.
 - An address that names no lake opens the one that you last played, and then names it.
 - The browser remembers how you left each lake, and your best result there. A hint counts until the lake is won, even if you undo it or go on in another tab. Winning without hints after Play again earns the full mark.
+- Each lake keeps its own Undo until the page is reloaded or closed. Play again can't be undone. The button of the lake that's showing changes nothing.
 - If some saved progress can't be read, only that is dropped: one lake's layout, one mark, or the number of the last lake. A lake whose layout is dropped starts afresh, owes no hint and keeps its mark. A notice beside the story says so until your next move, even after a reload, and the damaged text stays in the browser, under `logbook.unread`.
 - A layout that can be read but doesn't fit its lake is dropped in the same way, when that lake is next shown.
-- Tabs that show the same lake follow each other's moves, and a move in one clears Undo in the rest. If the browser had frozen a tab meanwhile, your first move there is dropped while it catches up, and it says so.
+- Tabs that show the same lake follow each other's moves. A move in one tab clears that lake's Undo in the rest, whether or not they're showing it. If the browser had frozen a tab meanwhile, your first move there is dropped while it catches up, and it says so.
 
 ## The rules, and how each is checked
 
@@ -63,6 +63,9 @@ The lake is 920 units across. A proof says nothing about a call that panics, or 
 **A lake is as you left it.**
 - Proved: the logbook gives a lake back as it was saved, if that fits. To fit, it needs the right number of upwellings and all of its starting anchors, with any other anchor in one of yesterday's places. One that doesn't fit is never resumed.
 - Only tested: that each move is saved, that a tab shows what the logbook has and never saves over moves that it hasn't seen, and that progress from the first version still loads. The browser has no lock on its storage, so of two saves within a few milliseconds, one may be lost.
+
+**Undo only leads to a layout that you had on this lake, and never over another tab's move.**
+- Only tested, against a plain model over random play on three lakes. A tab knows of another's move by what's saved, so one that was frozen keeps its Undo if the lake was put back exactly as it had been.
 
 **Damage to one saved entry never costs another, and never gives a mark.**
 - Proved, of the entries that were found in a damaged logbook: each lake keeps a layout and a mark if it had one that could be read, and gets none that wasn't saved for it. Of two marks for one lake, it keeps the lower.

@@ -14,6 +14,9 @@ import ./upwellings { Upwellings }
 // `offset` leads from the pointer to the upwelling, and `before` is what a canceled drag restores.
 data Drag { pointer: Int, index: Int, offset: Point, before: Upwellings }
 
+// The Undo steps of a lake that isn't showing, and the attempt that they lead back from.
+data Trail { history: undo.History<Upwellings>, end: Attempt }
+
 live slot = storage.slot("logbook", Logbook(), from_text: read_book, on.outside_change: catch_up())
 pub live book = @slot.value
 
@@ -39,6 +42,8 @@ pub live is_untouched = @upwellings == @lake.start
 
 var history = undo.History<Upwellings>.new()
 pub live can_undo = @history.can_undo() and not has_won()
+
+var trails = Map<LakeNumber, Trail>()
 
 // A run of nudges to one upwelling is undone as one move.
 var last_nudged: Int? = none
@@ -114,10 +119,17 @@ task drop_misfit {
 }
 
 pub fn open(next: LakeNumber) {
+  if next == @number { return }
+  if @history.can_undo() { @trails[@number] = Trail { history: @history, end: @seen } }
   change_book(it => it.visit(next))
+  forget_stale_trails()
   @number = next
   resume()
+  if @trails.swap_remove(next) is some(trail) { @history = trail.history }
 }
+
+// Undo mustn't lead back over what another tab has done.
+fn forget_stale_trails() { @trails.retain((left, trail) => @book.has_saved(left, trail.end)) }
 
 fn resume() {
   @drag = none
@@ -129,8 +141,9 @@ fn resume() {
   forget_moves()
 }
 
-// Follows another tab that has played this lake. One that plays a different lake disturbs nothing.
+// Follows another tab that has played this lake. One that plays a different lake only ends its Undo.
 fn catch_up() {
+  forget_stale_trails()
   if @saved == @seen { return }
   resume()
   @notice = "This lake was played in another tab, and is now as it was left there."

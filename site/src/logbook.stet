@@ -105,6 +105,10 @@ fn Logbook.salvaged(
 
 pub fn Logbook.mark(self, number: Int) -> Mark { @marks.get(number) else :unmatched }
 
+pub fn Logbook.has_saved(self, number: LakeNumber, attempt: Attempt) -> Bool {
+  @attempts.get(number) == attempt
+}
+
 pub fn Logbook.visit(edit self, number: LakeNumber) { @last_lake = number }
 
 // It judges the attempt itself, so no caller can have a mark saved for a lake that isn't matched.

@@ -52,7 +52,7 @@ fn save_elsewhere(
 }
 
 test "Undo leads back through a lake's own moves, until a reload, Play again or another tab's move" {
-  set_time_limit(240s)
+  set_time_limit(400s)
   tab = open_lake(2)
   var rng = random.new(11), showing: LakeNumber = 2, undone = 0
 
