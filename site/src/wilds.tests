@@ -1,6 +1,10 @@
 // The list of the wild lakes that have been played.
+import json
+import random
 import test_tabs { BrowserTab, css }
-import ./browsing { drag, has_upwelling, is_won, open_lake, start_of }
+import ./browsing { drag, has_upwelling, is_won, open_lake, open_saved, start_of }
+import ./lakes
+import ./logbook { Attempt, Mark }
 
 with test_tabs
 
@@ -25,4 +29,59 @@ test "a wild lake that was played can be found again, and one that was only look
   tab.click("Lake 413, Wild Lake, not matched yet")
   expect tab.count(css("dialog")) == 0 and tab.address() == "/?lake=413"
   expect has_upwelling(tab, start_of(413, 1) + 20.0)
+}
+
+// What a logbook may hold about a lake.
+type Record = nothing | layout | layout_and_mark | mark | damaged_layout | damaged_mark
+
+test "every wild lake with anything saved is listed, even if that's damaged, and no other lake is" {
+  set_time_limit(120s)
+  var rng = random.new(3), numbers = List.filled_by(999, i => i + 1)
+  rng.shuffle(edit numbers)
+
+  // The list mustn't need to make each lake, so one layout will do for all.
+  layout = json.encode(Attempt { upwellings: lakes.lake(1).start })
+  var layouts = List<Text>(), marks = List<Text>(), played = Map<Int, Mark>()
+  for number in numbers {
+    record = if number is 12 | 13 | 999 { Record.layout } else { Record.all[rng.below(6)] }
+    best = if rng.below(2) == 0 { Mark.helped } else { Mark.unaided }
+    is_marked = record is :layout_and_mark | :mark
+    if record is :layout | :layout_and_mark { layouts.push("[{number},{layout}]") }
+    if is_marked { marks.push("[{number},\"{best.name}\"]") }
+    if record == :damaged_layout { layouts.push("[{number},null]") }
+    if record == :damaged_mark { marks.push("[{number},\"gold\"]") }
+    if record != :nothing and number >= 13 {
+      played[number] = if is_marked { best } else { :unmatched }
+    }
+  }
+
+  tab = open_saved("\{\"attempts\":[{layouts.join(",")}],\"marks\":[{marks.join(",")}]}")
+
+  // A move replaces the damaged text, and the list has to outlast that.
+  tab.click("Hint")
+  tab.reload()
+  tab.click("Played lakes")
+  in_order = played.keys().sorted()
+  with_mark = Mark.all.map(mark => in_order.filter(number => played.get(number) == mark))
+  expect listed(tab) == texts(with_mark[0] + (with_mark[1] + with_mark[2]).sorted())
+  expect tab.texts(css("dialog .mark-helped")) == texts(with_mark[1])
+  expect tab.texts(css("dialog .mark-unaided")) == texts(with_mark[2])
+}
+
+fn texts(numbers: [Int]) -> List<Text> { numbers.map(number => "{number}") }
+
+test "any move lists a lake for good, even one that's taken back, and a tap doesn't" {
+  set_time_limit(120s)
+  tab = open_lake(20)
+  drag(tab, start_of(20, 3), start_of(20, 3))
+  for (number, keys) in [(21, "n left"), (22, "h"), (23, "n left ctrl+z"), (24, "n g")] {
+    tab.visit("/?lake={number}")
+    for key in keys.words() { tab.press(key) }
+  }
+
+  tab.visit("/?lake=22")
+  tab.click("Reset")
+  tab.click("Random lake")
+  tab.click("Played lakes")
+  expect listed(tab) == ["21", "22", "23"]
 }
