@@ -11,12 +11,6 @@ It's written in Stet, whose pages are experimental. It has only been tried in Ch
     stet prove          # proves the claims
     stet release        # writes the site to site/dist
 
-## Open questions
-
-The spec leaves these open, and each says what the game does today.
-
-- **Should there be a way back to a wild lake?** Its progress is kept, but once the player leaves, only its number leads there. The Back button doesn't.
-
 ## Playing
 
 - Drag an upwelling, or any part of its plate. A clue turns from dashed to solid when it's matched, and you win by letting go with all of them matched.
@@ -26,6 +20,7 @@ The spec leaves these open, and each says what the game does today.
 - By keyboard, N chooses an upwelling and the arrows move it, farther with Shift. The ? button lists the other keys.
 - An address that names no lake opens the one that you last played, and then names it.
 - The browser remembers how you left each lake, and your best result there. A hint counts until the lake is won, even if you undo it or go on in another tab. Winning without hints after Play again earns the full mark.
+- **Played lakes** lists each wild lake in which you've made a move or earned a mark, even if the move was taken back or its layout was dropped. Those without a mark come first, and each group is in order of number.
 - Each lake keeps its own Undo until the page is reloaded or closed. Play again can't be undone. The button of the lake that's showing changes nothing.
 - If some saved progress can't be read, only that is dropped: one lake's layout, one mark, or the number of the last lake. A lake whose layout is dropped starts afresh, owes no hint and keeps its mark. A notice beside the story says so until your next move, even after a reload, and the damaged text stays in the browser, under `logbook.unread`.
 - A layout that can be read but doesn't fit its lake is dropped in the same way, when that lake is next shown.
@@ -73,6 +68,10 @@ The lake is 920 units across. A proof says nothing about a call that panics, or 
 - Only tested: finding the entries, with generated JSON in place of each and a slip at each character, and in a text that's cut short. So are the notice, the copy of the text, and that a hint's anchor counts as a hint whatever else was saved.
 - Damage that leaves a sound entry, such as a mark whose 46 has become 45, can't be told from what the game saves.
 
+**Every wild lake that you've played can be found again.**
+- Proved: the list holds just the wild lakes that the logbook has an entry for, once each and in that order. Nothing that the game does removes an entry, and a damaged one that was found with its number still counts.
+- Only tested: that the page shows that list, by keyboard and at 320 pixels too, and that a look or a tap saves no entry. How fast it opens was measured by hand, at under 0.1 s with all 987.
+
 **Hints finish a lake.**
 - Proved: a hint that's given anchors one loose upwelling in one of yesterday's places, and moves no other.
 - Only tested: that there's always one to give, and that the last one wins.
@@ -92,4 +91,4 @@ It's all in site/src.
 | app, lake_view, panel, toolbar, lake_picker, help, keys, sound | Are the page and its controls |
 | paint/ | Paints the canvas |
 
-The page uses Stet's look, icons, dialog, tooltips, shortcuts, extra/undo and extra/perlin. It leaves out extra/gestures, which pans and zooms a whole picture, since here a drag moves one piece. It leaves out toasts, since a notice belongs beside the lake's story until the next move.
+The page uses Stet's look, icons, dialog, tooltips, shortcuts, extra/undo and extra/perlin. It leaves out extra/gestures, which pans and zooms a whole picture, since here a drag moves one piece. It leaves out menus and extra/data_table for the played lakes, which are a grid of the same round buttons as the named ones, with no columns to sort. It leaves out toasts, since a notice belongs beside the lake's story until the next move.

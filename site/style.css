@@ -210,7 +210,7 @@ canvas.won { cursor: default }
   display: grid;
   grid-template-columns: 1fr repeat(4, 2.5rem);
   align-items: center;
-  gap: 0.6rem;
+  gap: 0.4rem 0.6rem;
 }
 
 .lakes span {
@@ -231,6 +231,7 @@ canvas.won { cursor: default }
 .lakes button:hover { border-color: var(--ash) }
 .lakes .wander { grid-column: span 4 }
 .lakes .lake + .wander { grid-column: span 3 }
+.lakes .recall { grid-column: 2 / -1 }
 
 /* A matched lake glows at its rim, and all over if it took no hints. */
 .lakes .mark-helped {
@@ -249,7 +250,7 @@ canvas.won { cursor: default }
   box-shadow: 0 0 0 2px var(--night), 0 0 0 4px var(--bone);
 }
 
-.help {
+.help, .played {
   max-width: min(34rem, 100vw - 2rem);
   border: 1px solid var(--seam);
   background: #17100f;
@@ -258,7 +259,7 @@ canvas.won { cursor: default }
   line-height: 1.5;
 }
 
-.help h2, .help h3 {
+.help h2, .help h3, .played h2 {
   color: var(--ember);
   font-size: 1.5rem;
   font-weight: 400;
@@ -267,6 +268,42 @@ canvas.won { cursor: default }
 
 .help h3 { font-size: 1.2rem }
 .help > * + * { margin: 0.75rem 0 0 }
+
+/* The list scrolls by itself, so that Close stays in view. */
+.played[open] {
+  display: flex;
+  flex-direction: column;
+  gap: 0.75rem;
+}
+
+.played > * { margin: 0 }
+
+.played header {
+  display: flex;
+  flex-wrap: nowrap;
+  align-items: center;
+  justify-content: space-between;
+  gap: 1rem;
+}
+
+.played header button {
+  flex: none;
+  padding-inline: 1rem;
+}
+
+.played ul {
+  display: grid;
+  grid-template-columns: repeat(auto-fill, 2.5rem);
+  justify-content: space-between;
+  gap: 0.6rem;
+  padding: 0.4rem;
+  overflow-y: auto;
+  scroll-padding: 0.4rem;
+  list-style: none;
+}
+
+.played li { margin: 0 }
+.played .lake { width: 100% }
 
 /* On a tall screen, the lake goes between its name and its story. */
 @media (max-aspect-ratio: 11 / 10), (max-width: 38rem) {

@@ -129,7 +129,9 @@ pub fn open(next: LakeNumber) {
 }
 
 // Undo mustn't lead back over what another tab has done.
-fn forget_stale_trails() { @trails.retain((left, trail) => @book.has_saved(left, trail.end)) }
+fn forget_stale_trails() {
+  @trails.retain((left, trail) => @book.has_saved(left, trail.end))
+}
 
 fn resume() {
   @drag = none
@@ -141,7 +143,7 @@ fn resume() {
   forget_moves()
 }
 
-// Follows another tab that has played this lake. One that plays a different lake only ends its Undo.
+// Follows another tab that has played this lake, and clears the Undo of any lake that it's played.
 fn catch_up() {
   forget_stale_trails()
   if @saved == @seen { return }

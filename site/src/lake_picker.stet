@@ -1,4 +1,5 @@
 // The buttons that lead to each lake, and show which have been matched.
+import widgets/dialog
 import ./game
 import ./lakes { LakeNumber, last_lake, named_lakes }
 
@@ -19,11 +20,37 @@ pub view LakePicker() {
       <span>"The wilds"</span>
       if game.number > named_lakes.size { <LakeButton number={game.number}/> }
       <button class="wander" on.click={game.open(random_wild_lake())}>"Random lake"</button>
+      <PlayedLakes/>
     </div>
   </nav>
 }
 
-view LakeButton(number: LakeNumber) {
+// The button that lists the wild lakes that have been played, and its dialog.
+view PlayedLakes() {
+  var is_open = false
+
+  <button class="recall" aria-haspopup="dialog" on.click={@is_open = true}>"Played lakes"</button>
+  if @is_open {
+    numbers = game.book.played_wild_lakes()
+    <dialog.Dialog class="played" aria-label="Wild lakes you've played" on.close={@is_open = false}>
+      <header>
+        <h2>"Wild lakes you've played"</h2>
+        <button on.click={@is_open = false}>"Close"</button>
+      </header>
+      if numbers.is_empty() {
+        <p>"Each wild lake that you make a move in will appear here."</p>
+      } else {
+        <ul>
+          for number in numbers {
+            <li><LakeButton number={number} on.open={@is_open = false}/></li>
+          }
+        </ul>
+      }
+    </dialog.Dialog>
+  }
+}
+
+view LakeButton(number: LakeNumber, on.open) {
   live mark = game.book.mark(number)
   live title = "Lake {number}, {lakes.entry(number).name}, {@mark.label}"
 
@@ -32,7 +59,10 @@ view LakeButton(number: LakeNumber) {
     aria-label={@title}
     data-tip={@title}
     aria-current={number == game.number}
-    on.click={game.open(number)}
+    on.click={
+      game.open(number)
+      on.open()
+    }
   >
     "{number}"
   </button>

@@ -1,6 +1,6 @@
 // What's kept between visits.
 import json { Json }
-import ./lakes { LakeNumber }
+import ./lakes { LakeNumber, named_lakes }
 import ./maker { Lake }
 import ./salvage { Saved }
 import ./upwellings { Upwellings }
@@ -29,6 +29,10 @@ pub type Logbook {
   // Playing again never costs a mark, and nothing but `write` earns one.
   claim every method { keeps_marks(old self, self) }
   claim every method except [write] { identical(@marks, old @marks) }
+  // A lake that's been played is never forgotten.
+  claim every method {
+    every number: Int { not (old self).has_played(number) or @has_played(number) }
+  }
 
 pub Logbook is Json
 
@@ -75,7 +79,7 @@ fn Logbook.salvaged(
   }
 
   claim every number, mark in result.marks {
-    any saved in marks { saved.number == number and saved.value == mark }
+    mark == :unmatched or any saved in marks { saved.number == number and saved.value == mark }
   }
 
   // Each lake whose layout was read has one, and it's one that was saved for that lake.
@@ -83,6 +87,10 @@ fn Logbook.salvaged(
   claim every number, attempt in result.attempts {
     any saved in attempts { saved.number == number and saved.value == attempt }
   }
+
+  // A lake whose entry can't be read was still played.
+  claim every saved in attempts { result.has_played(saved.number) }
+  claim every saved in marks { result.has_played(saved.number) }
 
   var book = Logbook { last_lake: last_lake else 1, has_lost_progress: true }
   for saved in attempts {
@@ -100,10 +108,53 @@ fn Logbook.salvaged(
     }
   }
 
+  // Being down as unmatched keeps a lake among those that were played.
+  for saved in attempts {
+    if not book.has_played(saved.number) { book.marks[saved.number] = :unmatched }
+  }
+
+  for saved in marks {
+    if not book.has_played(saved.number) { book.marks[saved.number] = :unmatched }
+  }
+
   book
 }
 
 pub fn Logbook.mark(self, number: Int) -> Mark { @marks.get(number) else :unmatched }
+
+fn Logbook.has_played(self, number: Int) -> Bool { @attempts.has(number) or @marks.has(number) }
+
+// Those without a mark come first, and each group is in order of number.
+pub fn Logbook.played_wild_lakes(self) -> List<LakeNumber> {
+  claim every number: LakeNumber {
+    result.has(number) == (number >= 13 and (@attempts.has(number) or @marks.has(number)))
+  }
+
+  claim every i in 1..result.size {
+    (a, b) = (result[i - 1], result[i])
+    if (@mark(a) == :unmatched) == (@mark(b) == :unmatched) {
+      a < b
+    } else {
+      @mark(a) == :unmatched
+    }
+  }
+
+  var unmarked = List<LakeNumber>(), marked = List<LakeNumber>()
+  for number in named_lakes.size + 1..=lakes.last_lake {
+    invariant every each in unmarked { each < number and @mark(each) == :unmatched }
+    invariant every each in marked { each < number and @mark(each) != :unmatched }
+    invariant every i in 1..unmarked.size { unmarked[i - 1] < unmarked[i] }
+    invariant every i in 1..marked.size { marked[i - 1] < marked[i] }
+
+    if @mark(number) != :unmatched {
+      marked.push(number)
+    } else if @has_played(number) {
+      unmarked.push(number)
+    }
+  }
+
+  unmarked + marked
+}
 
 pub fn Logbook.has_saved(self, number: LakeNumber, attempt: Attempt) -> Bool {
   @attempts.get(number) == attempt

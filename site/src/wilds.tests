@@ -85,3 +85,39 @@ test "any move lists a lake for good, even one that's taken back, and a tap does
   tab.click("Played lakes")
   expect listed(tab) == ["21", "22", "23"]
 }
+
+test "the list works by keyboard, and its keys don't reach the lake" {
+  set_time_limit(120s)
+  tab = open_saved(`{"marks":[[46,"helped"],[700,"unaided"]]}`)
+  tab.press_in("Played lakes", "enter")
+  tab.press("h")
+  tab.press("escape")
+  expect listed(tab) == [] and tab.is_focused("Played lakes") and not is_won(tab)
+  for key in ["enter", "tab", "tab", "enter"] { tab.press(key) }
+  expect tab.address() == "/?lake=700" and tab.is_focused("Played lakes")
+
+  // Choosing the lake that's showing only closes the list.
+  for key in ["h", "enter", "tab", "tab", "enter"] { tab.press(key) }
+  expect listed(tab) == [] and tab.address() == "/?lake=700" and tab.is_enabled("Undo")
+}
+
+test "all 987 wild lakes fit a small phone, and the last can be reached" {
+  set_time_limit(120s)
+  marks = List.filled_by(987, i => "[{i + 13},\"helped\"]").join(",")
+  tab = open_saved("\{\"marks\":[{marks}]}")
+  tab.resize(320, 568)
+  tab.click("Played lakes")
+  expect listed(tab).size == 987 and not tab.overflows_horizontally(css("dialog ul"))
+  for box in tab.bounding_boxes(css("dialog, dialog :is(h2, button)")) {
+    expect box.x >= 0.0 and box.x + box.width <= 320.0
+  }
+
+  tab.focus("Lake 999, Wild Lake, matched with hints")
+  for target in ["Close", "Lake 999, Wild Lake, matched with hints"] {
+    box = tab.bounding_box(target)
+    expect box.y >= 0.0 and box.y + box.height <= 568.0
+  }
+
+  tab.click("Lake 999, Wild Lake, matched with hints")
+  expect tab.address() == "/?lake=999"
+}
