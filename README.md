@@ -76,7 +76,12 @@ The lake is 920 units across. A proof says nothing about a call that panics, or 
 - Proved: a hint that's given anchors one loose upwelling in one of yesterday's places, and moves no other.
 - Only tested: that there's always one to give, and that the last one wins.
 
-The guides and the controls are only tested, the guides on all 999 lakes once they're matched. No test listens to the sound.
+**Sound off means silence.**
+- Checked by the compiler: only one function asks the speaker for a note.
+- Only tested, with a fake speaker: that function asks for none while Sound is off, and a win gets its chord while it's on.
+- The check stops at what the page decides to play. No test listens to speaker.stet, which hands each note to the browser. A chime or chord that has begun rings out, for under 3 seconds.
+
+The guides and the controls are only tested, the guides on all 999 lakes once they're matched.
 
 ## The code
 
@@ -88,7 +93,7 @@ It's all in site/src.
 | sketch, maker, lakes | Make the puzzles, and judge a match |
 | sliding, hints, guides, logbook, salvage | Hold the other rules |
 | game | Holds the state, and the moves that change it |
-| app, lake_view, panel, toolbar, lake_picker, help, keys, sound | Are the page and its controls |
+| app, lake_view, panel, toolbar, lake_picker, help, keys, sound, speaker | Are the page and its controls |
 | paint/ | Paints the canvas |
 
 The page uses Stet's look, icons, dialog, tooltips, shortcuts, extra/undo and extra/perlin. It leaves out extra/gestures, which pans and zooms a whole picture, since here a drag moves one piece. It leaves out menus and extra/data_table for the played lakes, which are a grid of the same round buttons as the named ones, with no columns to sort. It leaves out toasts, since a notice belongs beside the lake's story until the next move.

@@ -6,7 +6,13 @@ import ./lake_picker { LakePicker }
 import ./lake_view { LakeView }
 import ./panel { Heading, Story, Tally }
 import ./sound { SoundButton }
+import ./speaker { BrowserSpeaker, Speaker }
 import ./toolbar { Toolbar }
+
+with Speaker = BrowserSpeaker {}
+
+// Every note has to get past the test of the Sound button.
+claim never uses Speaker.play except [sound.ring]
 
 view Page() {
   <main

@@ -1,15 +1,14 @@
 // Chimes for each clue that's matched, and a chord for a win.
-import browser
 import icons { Icon }
 import storage
 import ./game
+import ./speaker { Speaker }
 
 // These are semitones above the lowest note. They're pentatonic, so any run of them sounds well.
 const scale = [0, 2, 4, 7, 9, 12, 14, 16, 19, 21, 24]
 const lowest_hertz = 220.0
 
 live is_on = storage.slot("sound", true)
-var audio: AudioContext? = none
 
 pub view SoundButton() {
   <button
@@ -25,17 +24,8 @@ pub view SoundButton() {
 
 // A browser allows sound only once the player has pressed something, so each press calls this. A
 // finger counts only when it lifts.
-pub action wake() {
-  overlap if running
-
-  if not @is_on.value or not window.supports("AudioContext") { return }
-  context = @audio else AudioContext()
-  @audio = context
-
-  // If the browser refuses, the game goes on in silence.
-  if context.state != :running {
-    await context.resume() catch _ { return }
-  }
+pub fn wake() {
+  if @is_on.value { Speaker.wake() }
 }
 
 task chime {
@@ -57,20 +47,6 @@ task chime {
 }
 
 fn ring(step: Int, delay: F64, length: F64) {
-  context = @audio else return
-  if not @is_on.value or context.state != :running { return }
-  start = context.current_time + delay
-  tone = OscillatorNode(
-    context,
-    frequency: lowest_hertz * (F64(scale[step]) / 12.0).exp2(),
-    type: :triangle,
-  )
-  volume = GainNode(context)
-  volume.gain.set_value_at_time(0.0, start)
-  volume.gain.linear_ramp_to_value_at_time(0.1, start + 0.012)
-  volume.gain.exponential_ramp_to_value_at_time(0.001, start + length)
-  tone.connect(volume)
-  volume.connect(context.destination)
-  tone.start(start)
-  tone.stop(start + length)
+  if not @is_on.value or not Speaker.is_awake() { return }
+  Speaker.play(lowest_hertz * (F64(scale[step]) / 12.0).exp2(), delay, length)
 }
