@@ -66,10 +66,10 @@ The lake is 920 units across. A proof says nothing about a call that panics, or 
 - Proved, of the entries that were found in a damaged logbook: each lake keeps a layout and a mark if it had one that could be read, and gets none that wasn't saved for it. Of two marks for one lake, it keeps the lower.
 - Proved: a layout that's dropped for not fitting leaves its lake at the start with no hint owed, and changes no mark and no other layout.
 - Only tested: finding the entries, with generated JSON in place of each and a slip at each character, and in a text that's cut short. So are the notice, the copy of the text, and that a hint's anchor counts as a hint whatever else was saved.
-- Damage that leaves a sound entry, such as a mark whose 46 has become 45, can't be told from what the game saves.
+- Damage that leaves a sound entry, such as a mark whose 46 has become 45, can't be told from what the game saves. A field that this version doesn't know counts as damage, and only that field is dropped.
 
 **Every wild lake that you've played can be found again.**
-- Proved: the list holds just the wild lakes that the logbook has an entry for, once each and in that order. Nothing that the game does removes an entry, and a damaged one that was found with its number still counts.
+- Proved: the list holds just the wild lakes that the logbook has an entry for, once each and in that order. No change to the logbook takes a lake off it, and a damaged entry that was found with its number still counts.
 - Only tested: that the page shows that list, by keyboard and at 320 pixels too, and that a look or a tap saves no entry. How fast it opens was measured by hand, at under 0.1 s with all 987.
 
 **Hints finish a lake.**

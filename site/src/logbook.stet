@@ -79,7 +79,9 @@ fn Logbook.salvaged(
   }
 
   claim every number, mark in result.marks {
-    mark == :unmatched or any saved in marks { saved.number == number and saved.value == mark }
+    (any saved in marks { saved.number == number and saved.value == mark })
+      or (mark == :unmatched
+        and every saved in marks { saved.number != number or saved.value is none })
   }
 
   // Each lake whose layout was read has one, and it's one that was saved for that lake.
@@ -141,6 +143,7 @@ pub fn Logbook.played_wild_lakes(self) -> List<LakeNumber> {
 
   var unmarked = List<LakeNumber>(), marked = List<LakeNumber>()
   for number in named_lakes.size + 1..=lakes.last_lake {
+    // Each group has only its own kind of lake, in order of number.
     invariant every each in unmarked { each < number and @mark(each) == :unmatched }
     invariant every each in marked { each < number and @mark(each) != :unmatched }
     invariant every i in 1..unmarked.size { unmarked[i - 1] < unmarked[i] }
