@@ -129,3 +129,12 @@ test "damage that comes while the page is open costs no more, even if the tab do
     tab.close()
   }
 }
+
+test "a layout that's found not to fit doesn't replace the copy of the text that it came in" {
+  damaged = sample_with(`"helped"`, `"gold"`).replace(`-212`, `-213`)
+  tab = open_saved(damaged.replace(`"last_lake": 999`, `"last_lake": 3`))
+  original = tab.stored(:local, "logbook")
+  tab.click("Played lakes")
+  tab.click("Lake 999, Wild Lake, not matched yet")
+  expect tab.is_disabled("Reset") and tab.stored(:local, "logbook.unread") == original
+}

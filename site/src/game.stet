@@ -113,8 +113,9 @@ task drop_misfit {
   run while @book.has_misfit(@number, @lake)
   restart on @number
 
+  // If there's been a loss already, the text that's kept for that has this layout in it too.
+  if not @book.has_lost_progress { keep_text_aside() }
   (shown, puzzle) = (@number, @lake)
-  keep_text_aside()
   change_book(it => it.drop_misfit(shown, puzzle))
 }
 
