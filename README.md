@@ -2,7 +2,7 @@
 
 A puzzle in a web page. Every bit of a lava lake's crust belongs to the nearest upwelling, and a crack glows wherever two plates meet. Drag the upwellings until the cracks match a pale sketch of yesterday's.
 
-There are twelve named lakes. The first four show the whole sketch, steam hides parts of the next four, and the last four show only the junctions. Wild lakes follow, up to number 999, and an address such as `/?lake=412` is the same lake for everyone.
+There are twelve named lakes. The first four show the whole sketch, steam hides parts of the next four, and the last four show only the junctions. Wild lakes follow, up to number 999, and an address such as `/?lake=412` is the same lake for everyone. You can also make a lake of your own, and send its address to a friend.
 
 It's written in Stet, whose pages are experimental. It has only been tried in Chromium.
 
@@ -18,13 +18,24 @@ It's written in Stet, whose pages are experimental. It has only been tried in Ch
 - An upwelling that's ringed with rock is anchored in one of yesterday's places. Most lakes start with one or more.
 - **Guides** draws the reflections or circles that you could draw yourself from what's showing. **Hint** anchors one more upwelling.
 - By keyboard, N chooses an upwelling and the arrows move it, farther with Shift. The ? button lists the other keys.
-- An address that names no lake opens the one that you last played, and then names it.
+- An address that names no lake opens the one that you last played, and then names it. If it was meant to name one, as `/?lake=1000` or a made lake's damaged address was, a notice beside the story says that the link couldn't be read, until you move or go elsewhere.
 - The browser remembers how you left each lake, and your best result there. A hint counts until the lake is won, even if you undo it or go on in another tab. Winning without hints after Play again earns the full mark.
-- **Played lakes** lists each wild lake in which you've made a move or earned a mark, even if the move was taken back or its layout was dropped. Those without a mark come first, and each group is in order of number.
+- **Played lakes** lists each made or wild lake in which you've made a move or earned a mark, even if the move was taken back or its layout was dropped. Under each heading, those without a mark come first. Wild lakes go by number, and made ones by name, whatever its case and accents.
+- A made lake plays by all the rules of a numbered one. Its story, like a wild lake's, says what to do with its kind of sketch.
 - Each lake keeps its own Undo until the page is reloaded or closed. Play again can't be undone. The button of the lake that's showing changes nothing.
 - If some saved progress can't be read, only that is dropped: one lake's layout, one mark, or the number of the last lake. A lake whose layout is dropped starts afresh, owes no hint and keeps its mark. A notice beside the story says so until your next move, even after a reload, and the damaged text stays in the browser, under `logbook.unread`.
 - A layout that can be read but doesn't fit its lake is dropped in the same way, when that lake is next shown.
 - Tabs that show the same lake follow each other's moves. A move in one tab clears that lake's Undo in the rest, whether or not they're showing it. If the browser had frozen a tab meanwhile, your first move there is dropped while it catches up, and it says so.
+
+## Making a lake
+
+- **Make a lake** opens the workshop, at `/?workshop`. There's one draft, which the browser keeps and all its tabs share. Nothing there wins, earns a mark or counts as the last lake played.
+- A draft has 2 to 12 upwellings, anchored or loose, which keep to the same limits as in play. Its sketch shows the cracks, under up to three clouds that are centered on the lake, or only the junctions. Choosing junctions removes the clouds.
+- Its name has up to 30 characters, counted as Unicode code points, and is kept letter for letter. Control characters are left out, and a blank name is "Unnamed Lake".
+- **Undo** takes back each change to the pattern, and **New draft** too, until the page is reloaded or another tab changes the pattern. It leaves the name alone, apart from bringing back one that New draft cleared.
+- A draft is fair if no crack or stroke is under 60 units, rings are at least 60 apart and upwellings 160, every plate has a clue on its edge, one upwelling or more is loose, and the page finds a start that doesn't already win. Each reason that it isn't has a number, which marks its place on the lake. Only a fair draft can be sent or played.
+- A made lake's address holds its name, upwellings, anchors and sketch, and nothing else. So the order in which they were added doesn't change it, and lakes that differ in any of them keep their progress apart. It doesn't show the answer, but isn't a secret from someone who decodes it.
+- If the saved draft can't be read, the workshop starts a new one and says so. The next change keeps the damaged text under `draft.unread`.
 
 ## The rules, and how each is checked
 
