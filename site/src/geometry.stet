@@ -68,12 +68,12 @@ pub fn Segment.part_inside(self, disc: Disc) -> Segment? {
   @between(start, end)
 }
 
+// Where a segment ends right on a disc's edge, rounding can leave a part as long as this.
+const sliver = 1e-6
+
 pub fn Segment.parts_outside(self, disc: Disc) -> List<Segment> {
   (start, end) = @passage(disc) else return [self]
-  var parts = List<Segment>()
-  if start > 0.0 { parts.push(@between(0.0, start)) }
-  if end < 1.0 { parts.push(@between(end, 1.0)) }
-  parts
+  [@between(0.0, start), @between(end, 1.0)].filter(part => part.length() > sliver)
 }
 
 pub fn Segment.distance_to(self, point: Point) -> F64 {

@@ -70,3 +70,8 @@ test "a junction is matched by any three cracks that meet there, and not by one 
   expect not sketch.is_matched(crust_of([(200, 96), (-200, 96), (0, -104)]))
   expect not sketch.is_matched(halves())
 }
+
+test "a cloud that just reaches the shore leaves no sliver of a stroke there" {
+  crust = Crust.over(loose_at([(0, -200), (-180, 100), (180, 100)]))
+  expect Sketch.of_cracks(crust, [Disc { center: vec2(0.0, 335.0), radius: 125.0 }]).clues.size == 3
+}
