@@ -1,5 +1,6 @@
 // What the tests of the rules share.
 import ./crust { Crust }
+import ./draft { Pattern }
 import ./geometry { Spot, distance }
 import ./sketch { Sketch }
 import ./upwellings { Upwelling, Upwellings }
@@ -45,4 +46,25 @@ pub fn expect_true_strokes(sketch: Sketch, crust: Crust) {
 
     expect sketch.steam.all(cloud => stroke.distance_to(cloud.center) > cloud.radius - 0.001)
   }
+}
+
+pub fn anchor(x: Int, y: Int) -> Upwelling { Upwelling { spot: Spot { x, y }, is_anchored: true } }
+
+pub fn pattern_of(list: [Upwelling], clouds: [(Int, Int)] = []) -> Pattern {
+  Pattern.of(list, clouds.map(((x, y)) => Spot { x, y }), false) else panic("this breaks a limit")
+}
+
+// Its junction is at (0, 4).
+pub fn triangle(clouds: [(Int, Int)] = []) -> Pattern {
+  pattern_of([anchor(0, -200), loose(-180, 100), loose(180, 100)], clouds: clouds)
+}
+
+// A fair pattern with all the upwellings and clouds that one can have.
+pub fn fullest() -> Pattern {
+  upwellings = loose_at([
+    (-390, -10), (30, 230), (-220, -10), (190, 40), (-40, 70), (360, -80), (90, -280), (-40, -150),
+    (-110, -370), (-270, 230), (320, 180), (-270, -280),
+  ])
+
+  pattern_of(upwellings.all, clouds: [(-30, -270), (120, -120), (170, 190)])
 }

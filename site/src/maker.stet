@@ -11,7 +11,7 @@ pub const shortest_crack = 3.0 * tolerance
 // Upwellings that are close together swing their crack wildly, so a pattern keeps them apart.
 const spacing = 160
 const scatter_radius = 380
-const cloud_radius = 125.0
+pub const cloud_radius = 125.0
 
 // Every recipe in lakes.stet takes far fewer tries than this.
 const max_tries = 20_000
