@@ -1,15 +1,15 @@
 // The maker of lakes. It draws patterns at random, and discards them until one is fair.
 import random { Rng }
 import ./crust { Crust }
-import ./geometry { Disc, Spot, distance }
-import ./sketch { Clue, Sketch, tolerance }
+import ./geometry { Disc, Point, Spot, distance }
+import ./sketch { Sketch, tolerance }
 import ./upwellings { Upwelling, Upwellings }
 
 // A crack that's shorter than this is hard to see, and hard to tell from a junction.
 pub const shortest_crack = 3.0 * tolerance
 
 // Upwellings that are close together swing their crack wildly, so a pattern keeps them apart.
-const spacing = 160
+pub const spacing = 160
 const scatter_radius = 380
 pub const cloud_radius = 125.0
 
@@ -53,54 +53,60 @@ pub fn make(recipe: Recipe, seed: Int) -> Lake {
 }
 
 fn attempt(recipe: Recipe, edit rng: Rng) -> Lake? {
-  yesterday = try scatter([], recipe.plates, edit rng)
+  yesterday = try scatter([], recipe.plates, spacing, edit rng)
   crust = Crust.over(yesterday)
 
   // With fewer junctions than this, a pattern is mostly stripes.
   if crust.junctions.size < recipe.plates - 2 { return none }
   sketch = draw_sketch(crust, recipe.style, edit rng)
   anchors = yesterday.all[..recipe.anchors].map(each => Upwelling { ..each, is_anchored: true })
-  Lake.if_fair(yesterday, sketch, try scatter(anchors, recipe.plates, edit rng))
+  Lake.if_fair(yesterday, sketch, try scatter(anchors, recipe.plates, spacing, edit rng))
 }
 
+// The maker asks more of a lake than a Lake's claims do.
 fn Lake.if_fair(yesterday: Upwellings, sketch: Sketch, start: Upwellings) -> Lake? {
-  crust = Crust.over(yesterday)
-  is_fair = crust.cracks.all(crack => crack.length() >= shortest_crack)
-    and sketch.clues.all(clue => is_legible(clue, sketch))
+  lake = try Lake.of(yesterday, sketch, start)
+  is_fair = sketch.rings().all(ring => stands_clear(ring, sketch))
     and yesterday.all.all(each => has_clue(each.spot, yesterday, sketch))
+    and sketch.matched_count(Crust.over(start)) == 0
+  if is_fair { lake } else { none }
+}
+
+// Returns none if the lake would break one of its claims.
+pub fn Lake.of(yesterday: Upwellings, sketch: Sketch, start: Upwellings) -> Lake? {
+  crust = Crust.over(yesterday)
+  is_sound = crust.cracks.all(crack => crack.length() >= shortest_crack)
+    and sketch.strokes().all(stroke => stroke.length() >= shortest_crack)
     and sketch.is_matched(crust)
     and start.count() == yesterday.count()
-    and sketch.matched_count(Crust.over(start)) == 0
-  if is_fair and not sketch.clues.is_empty() { Lake { yesterday, sketch, start } } else { none }
+    and not sketch.is_matched(Crust.over(start))
+  if is_sound { Lake { yesterday, sketch, start } } else { none }
 }
 
-// A stroke has to be long enough, and a junction has to stand clear of the others.
-fn is_legible(clue: Clue, sketch: Sketch) -> Bool {
-  match clue {
-    :stroke(line) => line.length() >= shortest_crack
-    :junction(point) =>
-      sketch.clues.count(other => distance(other.middle(), point) < shortest_crack) == 1
-  }
+fn stands_clear(ring: Point, sketch: Sketch) -> Bool {
+  sketch.rings().count(other => distance(other, ring) < shortest_crack) == 1
 }
 
-// Whether some clue lies on the edge of the plate that belongs to `spot`.
-fn has_clue(spot: Spot, upwellings: Upwellings, sketch: Sketch) -> Bool {
+// Whether some clue lies on the edge of the plate that belongs to `spot`. The slack covers
+// the rounding of a border to its ticks.
+pub fn has_clue(spot: Spot, upwellings: Upwellings, sketch: Sketch) -> Bool {
   sketch.clues.any(clue => {
     point = clue.middle()
     own = distance(spot.point(), point)
-    upwellings.all.all(other => distance(other.spot.point(), point) > own - 1.0)
+    upwellings.all.all(other => distance(other.spot.point(), point) > own - 0.1)
   })
 }
 
-// Adds loose upwellings to `given` until there are `count`. Returns none if it runs out of room.
-fn scatter(given: [Upwelling], count: Int, edit rng: Rng) -> Upwellings? {
+// Adds loose upwellings to `given` until there are `count`, each at least `gap` from the rest.
+// Returns none if it runs out of room.
+pub fn scatter(given: [Upwelling], count: Int, gap: Int, edit rng: Rng) -> Upwellings? {
   var placed: List<Upwelling> = given
   for _ in 0..30 * count {
     if placed.size == count { return Upwellings.of(placed) }
     x = rng.between(-scatter_radius, scatter_radius)
     y = rng.between(-scatter_radius, scatter_radius)
     spot = Spot { x, y }
-    is_clear = placed.all(other => other.spot.squared_distance(spot) >= spacing * spacing)
+    is_clear = placed.all(other => other.spot.squared_distance(spot) >= gap * gap)
     if is_clear and x * x + y * y <= scatter_radius * scatter_radius {
       placed.push(Upwelling { spot })
     }

@@ -21,6 +21,15 @@ pub fn Clue.middle(self) -> Point {
 // Nothing was drawn where there was `steam`.
 pub data Sketch { clues: List<Clue>, steam: List<Disc> = [] }
 
+pub fn Sketch.strokes(self) -> List<Segment> {
+  @clues.filter_map(clue => if clue is :stroke(line) { some(line) } else { none })
+}
+
+// The centers of the rings that mark its junctions.
+pub fn Sketch.rings(self) -> List<Point> {
+  @clues.filter_map(clue => if clue is :junction(point) { some(point) } else { none })
+}
+
 // What's left of some cracks once every cloud has been cut out of them.
 spec fn uncovered(cracks: [Segment], steam: [Disc]) -> [Segment] {
   cloud = steam.last() else return cracks
