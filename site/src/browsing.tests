@@ -34,7 +34,7 @@ pub fn open_nearly_won(number: Int, stray: Int, offset: Point) -> BrowserTab {
   list[stray].spot = Spot.near(home_of(number, stray) + offset)
   upwellings = Upwellings.of(list) else panic("the stray has no room there")
   var book = Logbook()
-  book.write(number, lake, Attempt { upwellings })
+  book.write(:numbered(number), lake, Attempt { upwellings })
   open_saved(json.encode(book))
 }
 

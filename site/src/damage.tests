@@ -73,8 +73,8 @@ test "a damaged number for the last lake costs only itself" {
 fn hinted_logbook() -> Text {
   lake = lakes.lake(1)
   var book = Logbook()
-  book.write(1, lake, Attempt { upwellings: lake.yesterday, was_helped: true })
-  book.write(1, lake, Attempt { upwellings: lake.start, was_helped: true })
+  book.write(:numbered(1), lake, Attempt { upwellings: lake.yesterday, was_helped: true })
+  book.write(:numbered(1), lake, Attempt { upwellings: lake.start, was_helped: true })
   json.encode(book)
 }
 

@@ -6,6 +6,7 @@ import ./crust { Crust }
 import ./geometry { Point, Spot, whole_lake }
 import ./guides { Guide }
 import ./hints { give_hint }
+import ./lake_id { LakeId }
 import ./lakes { LakeNumber }
 import ./logbook { Attempt, Logbook }
 import ./sliding { slide }
@@ -20,15 +21,16 @@ data Trail { history: undo.History<Upwellings>, end: Attempt }
 live slot = storage.slot("logbook", Logbook(), from_text: read_book, on.outside_change: catch_up())
 pub live book = @slot.value
 
-pub var number: LakeNumber = number_in_address() else @book.last_lake
+pub var showing: LakeId = lake_in_address() else @book.last_lake
+pub live number: LakeNumber = if @showing is :numbered(shown) { shown } else { 1 }
 pub live entry = lakes.entry(@number)
-pub live lake = lakes.lake(@number)
+pub live lake = @showing.lake() else panic("only a fair lake is opened")
 
 // However the player got here, the address can be shared.
-tested claim number_in_address() == @number
+tested claim lake_in_address() == @showing
 
 // Another tab may save this lake too, so `seen` is what this one last read or wrote.
-live saved = @book.resume(@number, @lake)
+live saved = @book.resume(@showing, @lake)
 var seen = @saved
 
 // How often the upwellings have come from the logbook, and not from a move in this tab.
@@ -43,7 +45,7 @@ pub live is_untouched = @upwellings == @lake.start
 var history = undo.History<Upwellings>.new()
 pub live can_undo = @history.can_undo() and not has_won()
 
-var trails = Map<LakeNumber, Trail>()
+var trails = Map<LakeId, Trail>()
 
 // A run of nudges to one upwelling is undone as one move.
 var last_nudged: Int? = none
@@ -85,10 +87,12 @@ pub fn toggle_guides() {
   @notice = ""
 }
 
-fn number_in_address() -> LakeNumber? { LakeNumber.of(try router.query("lake")?.to_int()) }
+fn lake_in_address() -> LakeId? {
+  LakeId.numbered(try LakeNumber.of(try router.query("lake")?.to_int()))
+}
 
-task show_number_in_address {
-  restart on @number
+task show_lake_in_address {
+  restart on @showing
 
   router.replace("?lake={@number}")
 }
@@ -110,21 +114,21 @@ fn keep_text_aside() {
 
 // Making every lake would take seconds, so a layout is only held against its lake once that shows.
 task drop_misfit {
-  run while @book.has_misfit(@number, @lake)
-  restart on @number
+  run while @book.has_misfit(@showing, @lake)
+  restart on @showing
 
   // If there's been a loss already, the text that's kept for that has this layout in it too.
   if not @book.has_lost_progress { keep_text_aside() }
-  (shown, puzzle) = (@number, @lake)
+  (shown, puzzle) = (@showing, @lake)
   change_book(it => it.drop_misfit(shown, puzzle))
 }
 
-pub fn open(next: LakeNumber) {
-  if next == @number { return }
-  if @history.can_undo() { @trails[@number] = Trail { history: @history, end: @seen } }
+pub fn open(next: LakeId) {
+  if next == @showing { return }
+  if @history.can_undo() { @trails[@showing] = Trail { history: @history, end: @seen } }
   change_book(it => it.visit(next))
   forget_stale_trails()
-  @number = next
+  @showing = next
   resume()
   if @trails.swap_remove(next) is some(trail) { @history = trail.history }
 }
@@ -153,7 +157,7 @@ fn catch_up() {
 }
 
 // The last lake leads back to the first.
-pub fn open_next() { open(LakeNumber.of(@number + 1) else 1) }
+pub fn open_next() { open(:numbered(LakeNumber.of(@number + 1) else 1)) }
 
 pub fn undo_move() {
   if @is_dragging { return cancel_drag() }
@@ -261,7 +265,7 @@ fn finish_move(before: Upwellings, is_hint: Bool = false) {
 
 // The logbook remembers a hint until the lake is won, so only the hint's own move reports it.
 fn save(is_hint: Bool = false) {
-  (played, puzzle, expected) = (@number, @lake, @seen)
+  (played, puzzle, expected) = (@showing, @lake, @seen)
   attempt = Attempt { upwellings: @upwellings, was_helped: is_hint }
 
   // A tab that was frozen may have missed another's saves, and then it gives up its move.

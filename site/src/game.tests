@@ -117,7 +117,7 @@ test "no move is saved over progress that its tab hasn't seen" {
   (tab, puzzle) = (open_lake(2), lakes.lake(2))
   var further = puzzle.start, newer = Logbook()
   slide(edit further, 2, home_of(2, 2))
-  newer.write(2, puzzle, Attempt { upwellings: further })
+  newer.write(:numbered(2), puzzle, Attempt { upwellings: further })
   for move in Move.all {
     tab.store(:local, "logbook", none)
     tab.reload()

@@ -1,7 +1,10 @@
 // What the tests of the rules share.
 import ./crust { Crust }
-import ./draft { Pattern }
+import ./draft { Draft, Pattern }
 import ./geometry { Spot, distance }
+import ./lake_id { LakeId }
+import ./links { code_of }
+import ./maker { Lake }
 import ./sketch { Sketch }
 import ./upwellings { Upwelling, Upwellings }
 
@@ -68,3 +71,7 @@ pub fn fullest() -> Pattern {
 
   pattern_of(upwellings.all, clouds: [(-30, -270), (120, -120), (170, 190)])
 }
+
+pub fn made(name: Str, pattern: Pattern = triangle()) -> LakeId { :made(code_of(Draft { name, pattern })) }
+
+pub fn lake_of(id: LakeId) -> Lake { id.lake() else panic("this lake isn't fair") }

@@ -19,7 +19,9 @@ pub view LakePicker() {
     <div role="group" aria-label="The wilds">
       <span>"The wilds"</span>
       if game.number > named_lakes.size { <LakeButton number={game.number}/> }
-      <button class="wander" on.click={game.open(random_wild_lake())}>"Random lake"</button>
+      <button class="wander" on.click={game.open(:numbered(random_wild_lake()))}>
+        "Random lake"
+      </button>
       <PlayedLakes/>
     </div>
   </nav>
@@ -51,7 +53,7 @@ view PlayedLakes() {
 }
 
 view LakeButton(number: LakeNumber, on.open) {
-  live mark = game.book.mark(number)
+  live mark = game.book.mark(:numbered(number))
   live title = "Lake {number}, {lakes.entry(number).name}, {@mark.label}"
 
   <button
@@ -60,7 +62,7 @@ view LakeButton(number: LakeNumber, on.open) {
     data-tip={@title}
     aria-current={number == game.number}
     on.click={
-      game.open(number)
+      game.open(:numbered(number))
       on.open()
     }
   >

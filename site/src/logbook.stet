@@ -1,5 +1,6 @@
 // What's kept between visits.
 import json { Json }
+import ./lake_id { LakeId }
 import ./lakes { LakeNumber, named_lakes }
 import ./maker { Lake }
 import ./salvage { Saved }
@@ -21,9 +22,9 @@ pub Attempt is Json
 // Other files can't write these fields, so a mark can only come from `write` or the saved text.
 // `has_lost_progress` is true from when something couldn't be read until the next move.
 pub type Logbook {
-  pub readonly last_lake: LakeNumber = 1,
-  attempts: Map<Int, Attempt> = Map(),
-  marks: Map<Int, Mark> = Map(),
+  pub readonly last_lake: LakeId = :numbered(1),
+  attempts: Map<LakeId, Attempt> = Map(),
+  marks: Map<LakeId, Mark> = Map(),
   pub readonly has_lost_progress: Bool = false,
 }
   // Playing again never costs a mark, and nothing but `write` earns one.
@@ -31,17 +32,50 @@ pub type Logbook {
   claim every method except [write] { identical(@marks, old @marks) }
   // A lake that's been played is never forgotten.
   claim every method {
-    every number: Int { not (old self).has_played(number) or @has_played(number) }
+    every id: LakeId { not (old self).has_played(id) or @has_played(id) }
   }
 
-pub Logbook is Json
+pub Logbook is Json {
+  is_saved = true
+  version = 2
+
+  fn upgrade(take old: LogbookV1) -> Logbook {
+    Logbook {
+      last_lake: :numbered(old.last_lake),
+      attempts: by_id(old.attempts),
+      marks: by_id(old.marks),
+      has_lost_progress: old.has_lost_progress,
+    }
+  }
+}
+
+// The logbook as it was saved before there were made lakes.
+data LogbookV1 {
+  last_lake: LakeNumber = 1,
+  attempts: Map<Int, Attempt> = Map(),
+  marks: Map<Int, Mark> = Map(),
+  has_lost_progress: Bool = false,
+}
+
+pub LogbookV1 is Json
+
+// A number that's no lake's gets an id that isn't intact, and so is still found to be damage.
+fn by_id<T: Copy + Owned>(entries: Map<Int, T>) -> Map<LakeId, T> {
+  var converted = Map<LakeId, T>()
+  for number, entry in entries {
+    id: LakeId = if LakeNumber.of(number) is some(known) { :numbered(known) } else { :made("") }
+    converted[id] = entry
+  }
+
+  converted
+}
 
 spec fn keeps_marks(was: Logbook, now: Logbook) -> Bool {
-  every number: Int { Int(now.mark(number)) >= Int(was.mark(number)) }
+  every id: LakeId { Int(now.mark(id)) >= Int(was.mark(id)) }
 }
 
 pub fn Logbook.new() -> Logbook {
-  claim every number: Int { result.mark(number) == :unmatched }
+  claim every id: LakeId { result.mark(id) == :unmatched }
 
   Logbook {}
 }
@@ -58,100 +92,100 @@ pub fn Logbook.read(text: Str) -> Logbook {
 // It's strict, since a misspelled "marks" would otherwise read as a logbook that has none.
 pub fn Logbook.if_sound(text: Str) -> Logbook? {
   book = json.decode_strict<Logbook>(text) catch _ { return none }
-  numbers = book.attempts.keys() + book.marks.keys()
-  if numbers.all(number => LakeNumber.of(number) is not none) { book } else { none }
+  ids = [book.last_lake] + book.attempts.keys() + book.marks.keys()
+  if ids.all(id => id.is_intact()) { book } else { none }
 }
 
 // A lake with two entries has been given another's by damage, and so it keeps the lower mark and
 // the layout that fits.
 fn Logbook.salvaged(
-  last_lake: LakeNumber?,
+  last_lake: LakeId?,
   attempts: [Saved<Attempt>],
   marks: [Saved<Mark>],
 ) -> Logbook {
-  claim result.has_lost_progress and result.last_lake == (last_lake else 1)
+  claim result.has_lost_progress and result.last_lake == (last_lake else :numbered(1))
 
   // Each mark that was read is kept, unless a lower one was read too, and there are no others.
   claim every saved in marks {
     if saved.value is some(mark) {
-      result.marks.has(saved.number) and Int(result.mark(saved.number)) <= Int(mark)
+      result.marks.has(saved.id) and Int(result.mark(saved.id)) <= Int(mark)
     }
   }
 
-  claim every number, mark in result.marks {
-    (any saved in marks { saved.number == number and saved.value == mark })
-      or (mark == :unmatched
-        and every saved in marks { saved.number != number or saved.value is none })
+  claim every id, mark in result.marks {
+    (any saved in marks { saved.id == id and saved.value == mark })
+      or (mark == :unmatched and every saved in marks { saved.id != id or saved.value is none })
   }
 
   // Each lake whose layout was read has one, and it's one that was saved for that lake.
-  claim every saved in attempts { saved.value is none or result.attempts.has(saved.number) }
-  claim every number, attempt in result.attempts {
-    any saved in attempts { saved.number == number and saved.value == attempt }
+  claim every saved in attempts { saved.value is none or result.attempts.has(saved.id) }
+  claim every id, attempt in result.attempts {
+    any saved in attempts { saved.id == id and saved.value == attempt }
   }
 
   // A lake whose entry can't be read was still played.
-  claim every saved in attempts { result.has_played(saved.number) }
-  claim every saved in marks { result.has_played(saved.number) }
+  claim every saved in attempts { result.has_played(saved.id) }
+  claim every saved in marks { result.has_played(saved.id) }
 
-  var book = Logbook { last_lake: last_lake else 1, has_lost_progress: true }
+  var book = Logbook { last_lake: last_lake else :numbered(1), has_lost_progress: true }
   for saved in attempts {
     attempt = saved.value else continue
-    if not book.attempts.has(saved.number)
-        or book.has_misfit(saved.number, lakes.lake(saved.number)) {
-      book.attempts[saved.number] = attempt
+    if not book.attempts.has(saved.id)
+        or (saved.id.lake() is some(lake) and book.has_misfit(saved.id, lake)) {
+      book.attempts[saved.id] = attempt
     }
   }
 
   for saved in marks {
     mark = saved.value else continue
-    if not book.marks.has(saved.number) or Int(mark) < Int(book.mark(saved.number)) {
-      book.marks[saved.number] = mark
+    if not book.marks.has(saved.id) or Int(mark) < Int(book.mark(saved.id)) {
+      book.marks[saved.id] = mark
     }
   }
 
   // Being down as unmatched keeps a lake among those that were played.
   for saved in attempts {
-    if not book.has_played(saved.number) { book.marks[saved.number] = :unmatched }
+    if not book.has_played(saved.id) { book.marks[saved.id] = :unmatched }
   }
 
   for saved in marks {
-    if not book.has_played(saved.number) { book.marks[saved.number] = :unmatched }
+    if not book.has_played(saved.id) { book.marks[saved.id] = :unmatched }
   }
 
   book
 }
 
-pub fn Logbook.mark(self, number: Int) -> Mark { @marks.get(number) else :unmatched }
+pub fn Logbook.mark(self, id: LakeId) -> Mark { @marks.get(id) else :unmatched }
 
-fn Logbook.has_played(self, number: Int) -> Bool { @attempts.has(number) or @marks.has(number) }
+fn Logbook.has_played(self, id: LakeId) -> Bool { @attempts.has(id) or @marks.has(id) }
 
 // Those without a mark come first, and each group is in order of number.
 pub fn Logbook.played_wild_lakes(self) -> List<LakeNumber> {
   claim every number: LakeNumber {
-    result.has(number) == (number >= 13 and (@attempts.has(number) or @marks.has(number)))
+    result.has(number)
+      == (number >= 13 and (@attempts.has(:numbered(number)) or @marks.has(:numbered(number))))
   }
 
   claim every i in 1..result.size {
     (a, b) = (result[i - 1], result[i])
-    if (@mark(a) == :unmatched) == (@mark(b) == :unmatched) {
+    if (@mark(:numbered(a)) == :unmatched) == (@mark(:numbered(b)) == :unmatched) {
       a < b
     } else {
-      @mark(a) == :unmatched
+      @mark(:numbered(a)) == :unmatched
     }
   }
 
   var unmarked = List<LakeNumber>(), marked = List<LakeNumber>()
   for number in named_lakes.size + 1..=lakes.last_lake {
     // Each group has only its own kind of lake, in order of number.
-    invariant every each in unmarked { each < number and @mark(each) == :unmatched }
-    invariant every each in marked { each < number and @mark(each) != :unmatched }
+    invariant every each in unmarked { each < number and @mark(:numbered(each)) == :unmatched }
+    invariant every each in marked { each < number and @mark(:numbered(each)) != :unmatched }
     invariant every i in 1..unmarked.size { unmarked[i - 1] < unmarked[i] }
     invariant every i in 1..marked.size { marked[i - 1] < marked[i] }
 
-    if @mark(number) != :unmatched {
+    if @mark(:numbered(number)) != :unmatched {
       marked.push(number)
-    } else if @has_played(number) {
+    } else if @has_played(:numbered(number)) {
       unmarked.push(number)
     }
   }
@@ -159,82 +193,80 @@ pub fn Logbook.played_wild_lakes(self) -> List<LakeNumber> {
   unmarked + marked
 }
 
-pub fn Logbook.has_saved(self, number: LakeNumber, attempt: Attempt) -> Bool {
-  @attempts.get(number) == attempt
+pub fn Logbook.has_saved(self, id: LakeId, attempt: Attempt) -> Bool {
+  @attempts.get(id) == attempt
 }
 
-pub fn Logbook.visit(edit self, number: LakeNumber) { @last_lake = number }
+pub fn Logbook.visit(edit self, id: LakeId) { @last_lake = id }
 
 // It judges the attempt itself, so no caller can have a mark saved for a lake that isn't matched.
-pub fn Logbook.write(edit self, number: LakeNumber, lake: Lake, attempt: Attempt) {
-  spec was = (old self).mark(number)
-  spec is_helped = attempt.was_helped or (old self).owes_hint(number, lake)
+pub fn Logbook.write(edit self, id: LakeId, lake: Lake, attempt: Attempt) {
+  spec was = (old self).mark(id)
+  spec is_helped = attempt.was_helped or (old self).owes_hint(id, lake)
   claim if not lake.is_won_by(attempt.upwellings) {
-    @mark(number) == was
+    @mark(id) == was
   } else if is_helped and was != :unaided {
-    @mark(number) == :helped
+    @mark(id) == :helped
   } else {
-    @mark(number) == :unaided
+    @mark(id) == :unaided
   }
 
   // A hint is never forgotten before a win.
-  claim if (old @attempts).get(number) is some(saved) and saved.was_helped {
-    lake.is_won_by(saved.upwellings) or @attempts.get(number)?.was_helped == true
+  claim if (old @attempts).get(id) is some(saved) and saved.was_helped {
+    lake.is_won_by(saved.upwellings) or @attempts.get(id)?.was_helped == true
   }
 
-  claim @last_lake == number and not @has_lost_progress
-  claim @attempts.get(number) == Attempt { ..attempt, was_helped: is_helped }
-  claim every other: Int { other == number or @mark(other) == (old self).mark(other) }
-  claim every other: Int {
-    other == number or @attempts.get(other) == (old @attempts).get(other)
+  claim @last_lake == id and not @has_lost_progress
+  claim @attempts.get(id) == Attempt { ..attempt, was_helped: is_helped }
+  claim every other: LakeId { other == id or @mark(other) == (old self).mark(other) }
+  claim every other: LakeId {
+    other == id or @attempts.get(other) == (old @attempts).get(other)
   }
 
-  was_helped = attempt.was_helped or @owes_hint(number, lake)
-  @last_lake = number
+  was_helped = attempt.was_helped or @owes_hint(id, lake)
+  @last_lake = id
   @has_lost_progress = false
-  @attempts[number] = Attempt { ..attempt, was_helped }
+  @attempts[id] = Attempt { ..attempt, was_helped }
   earned: Mark = if was_helped { :helped } else { :unaided }
-  if lake.is_won_by(attempt.upwellings) and Int(earned) > Int(@mark(number)) {
-    @marks[number] = earned
-  }
+  if lake.is_won_by(attempt.upwellings) and Int(earned) > Int(@mark(id)) { @marks[id] = earned }
 }
 
 // A hint counts until the lake is won, even if it was taken in another tab. Its anchor gives it
 // away even if damage has cleared `was_helped`.
-fn Logbook.owes_hint(self, number: LakeNumber, lake: Lake) -> Bool {
-  saved = @attempts.get(number) else return false
+fn Logbook.owes_hint(self, id: LakeId, lake: Lake) -> Bool {
+  saved = @attempts.get(id) else return false
   has_hint_anchor =
     saved.upwellings.all.any(each => each.is_anchored and not lake.start.all.has(each))
   (saved.was_helped or has_hint_anchor) and not lake.is_won_by(saved.upwellings)
 }
 
 // Whether the lake has a saved layout that can't be one of its own.
-pub fn Logbook.has_misfit(self, number: LakeNumber, lake: Lake) -> Bool {
-  @attempts.get(number) is some(saved) and not fits(saved.upwellings, lake)
+pub fn Logbook.has_misfit(self, id: LakeId, lake: Lake) -> Bool {
+  @attempts.get(id) is some(saved) and not fits(saved.upwellings, lake)
 }
 
 // The lake starts afresh, and owes no hint.
-pub fn Logbook.drop_misfit(edit self, number: LakeNumber, lake: Lake) {
-  claim if (old self).has_misfit(number, lake) {
-    @attempts.get(number) == Attempt { upwellings: lake.start }
+pub fn Logbook.drop_misfit(edit self, id: LakeId, lake: Lake) {
+  claim if (old self).has_misfit(id, lake) {
+    @attempts.get(id) == Attempt { upwellings: lake.start }
       and @has_lost_progress
-      and not @owes_hint(number, lake)
+      and not @owes_hint(id, lake)
   } else {
     identical(self, old self)
   }
 
-  claim every other: Int {
-    other == number or @attempts.get(other) == (old @attempts).get(other)
+  claim every other: LakeId {
+    other == id or @attempts.get(other) == (old @attempts).get(other)
   }
 
-  if not @has_misfit(number, lake) { return }
-  @attempts[number] = Attempt { upwellings: lake.start }
+  if not @has_misfit(id, lake) { return }
+  @attempts[id] = Attempt { upwellings: lake.start }
   @has_lost_progress = true
 }
 
 // Where the player left off. An attempt that doesn't fit the lake, as one from another version of
 // the game may not, is dropped.
-pub fn Logbook.resume(self, number: LakeNumber, lake: Lake) -> Attempt {
+pub fn Logbook.resume(self, id: LakeId, lake: Lake) -> Attempt {
   claim result.upwellings.all.size == lake.start.all.size
   claim every each in lake.start.all { not each.is_anchored or result.upwellings.all.has(each) }
   claim result.upwellings == lake.start or every each in result.upwellings.all {
@@ -242,7 +274,7 @@ pub fn Logbook.resume(self, number: LakeNumber, lake: Lake) -> Attempt {
   }
 
   // Starting afresh every time would meet the claims above. This one says that progress is kept.
-  claim if @attempts.get(number) is some(left) {
+  claim if @attempts.get(id) is some(left) {
     result == left
       or left.upwellings.all.size != lake.start.all.size
       or (any each in lake.start.all { each.is_anchored and not left.upwellings.all.has(each) })
@@ -251,7 +283,7 @@ pub fn Logbook.resume(self, number: LakeNumber, lake: Lake) -> Attempt {
       })
   }
 
-  if @attempts.get(number) is some(saved) and fits(saved.upwellings, lake) { return saved }
+  if @attempts.get(id) is some(saved) and fits(saved.upwellings, lake) { return saved }
   Attempt { upwellings: lake.start }
 }
 

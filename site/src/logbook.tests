@@ -1,5 +1,5 @@
 import json
-import ./helpers { loose, loose_at }
+import ./helpers { lake_of, loose, loose_at, made }
 import ./upwellings { Upwelling }
 
 test "a lake keeps its best mark" {
@@ -12,8 +12,8 @@ test "a lake keeps its best mark" {
     (lake.yesterday, false, Mark.unaided),
     (lake.yesterday, true, Mark.unaided),
   ] {
-    book.write(1, lake, Attempt { upwellings, was_helped })
-    expect book.mark(1) == mark
+    book.write(:numbered(1), lake, Attempt { upwellings, was_helped })
+    expect book.mark(:numbered(1)) == mark
   }
 }
 
@@ -21,8 +21,8 @@ test "a lake keeps its best mark" {
 fn is_resumed(list: [Upwelling]) -> Bool {
   upwellings = Upwellings.of(list) else panic("these upwellings don't fit")
   var book = Logbook()
-  book.write(1, lakes.lake(1), Attempt { upwellings })
-  book.resume(1, lakes.lake(1)).upwellings == upwellings
+  book.write(:numbered(1), lakes.lake(1), Attempt { upwellings })
+  book.resume(:numbered(1), lakes.lake(1)).upwellings == upwellings
 }
 
 test "an attempt is only resumed if it fits the lake" {
@@ -57,16 +57,17 @@ fn expect_damage_contained(sound: [Text], index: Int, junk: Str) {
   var parts: List<Text> = sound
   parts[index] = junk
   (before, after) = (read_parts(sound), read_parts(parts))
-  expect after.last_lake == 413 or index == 0
+  expect after.last_lake == :numbered(413) or index == 0
   for i, number in [2, 413, 46] {
-    expect after.attempts.get(number) == before.attempts.get(number) or index == 1 + i
+    expect after.attempts.get(:numbered(number)) == before.attempts.get(:numbered(number))
+      or index == 1 + i
   }
 
   for i, number in [1, 46, 500] {
-    expect after.mark(number) == before.mark(number) or index == 4 + i
+    expect after.mark(:numbered(number)) == before.mark(:numbered(number)) or index == 4 + i
   }
 
-  expect after.marks.all((number, mark) => mark == :unmatched or mark == before.mark(number))
+  expect after.marks.all((id, mark) => mark == :unmatched or mark == before.mark(id))
 }
 
 test "any other value in place of an entry, or of what it holds, costs no other and gives no mark" (
@@ -120,9 +121,9 @@ test "a logbook that's cut short keeps each entry before the cut" {
   var kept = 0
   for size in 0..text.size {
     book = Logbook.read(text[..size])
-    expect book.has_lost_progress and book.last_lake is 1 | 413
-    expect book.attempts.all((number, attempt) => whole.attempts.get(number) == attempt)
-    expect book.marks.all((number, mark) => mark == :unmatched or mark == whole.mark(number))
+    expect book.has_lost_progress and book.last_lake is :numbered(1 | 413)
+    expect book.attempts.all((id, attempt) => whole.attempts.get(id) == attempt)
+    expect book.marks.all((id, mark) => mark == :unmatched or mark == whole.mark(id))
     count = book.attempts.size + book.marks.count((_, mark) => mark != :unmatched)
     expect count == kept or count == kept + 1
     kept = count
@@ -136,12 +137,87 @@ test "an entry whose number has become another lake's doesn't replace its layout
   for index in [1, 3] {
     var parts = copy sound
     parts[index] = "[413,{parts[index].cut(',').1 else ""}"
-    expect read_parts(parts).attempts.get(413) == read_parts(sound).attempts.get(413)
+    expect read_parts(parts).attempts.get(:numbered(413))
+      == read_parts(sound).attempts.get(:numbered(413))
   }
 
   for index in [4, 6] {
     var parts = copy sound
     parts[index] = `[46,"unaided"]`
-    expect read_parts(parts).mark(46) == :helped
+    expect read_parts(parts).mark(:numbered(46)) == :helped
+  }
+}
+
+test "made lakes that differ only by name keep their progress apart" {
+  (ash, basalt) = (made("Ash"), made("Basalt"))
+  lake = lake_of(ash)
+  var written = Logbook()
+  written.write(ash, lake, Attempt { upwellings: lake.yesterday })
+  book = Logbook.read(json.encode(written))
+  expect book == written and book.last_lake == ash and book.mark(ash) == :unaided
+  expect book.mark(basalt) == :unmatched and book.resume(basalt, lake).upwellings == lake.start
+}
+
+test "a number that's no lake's is damage in a logbook of the first version too" {
+  book = Logbook.read(`{"last_lake":3,"marks":[[4,"helped"],[1000,"helped"]]}`)
+  expect book.has_lost_progress and book.marks.keys() == [LakeId.numbered(4)]
+}
+
+// One of the names is that of a field, and one has what would end an entry.
+fn mixed_logbook() -> Logbook {
+  var book = Logbook()
+  for id in [made(`"marks"`), LakeId.numbered(1), made(`"],[2,`)] {
+    book.write(id, lake_of(id), Attempt { upwellings: lake_of(id).yesterday, was_helped: true })
+  }
+
+  book
+}
+
+// How many entries of `whole` are missing from `book`, which mustn't have any others.
+fn lost_count(whole: Logbook, book: Logbook) -> Int {
+  expect book.attempts.all((id, attempt) => whole.attempts.get(id) == attempt)
+  expect book.marks.all((id, mark) => mark == :unmatched or mark == whole.mark(id))
+  lost_layouts = whole.attempts.count((id, _) => not book.attempts.has(id))
+  lost_marks = whole.marks.count((id, mark) => book.mark(id) != mark)
+  lost_layouts + lost_marks + (if book.last_lake == whole.last_lake { 0 } else { 1 })
+}
+
+test "a slip in a made lake's code costs just that entry, and is reported" {
+  set_time_limit(120s)
+  whole = mixed_logbook()
+  text = json.encode(whole)
+  var slip_count = 0
+  for id in whole.marks.keys() {
+    :made(code) = id else continue
+    for start in 0..text.size {
+      if not text[start..].starts_with(code) { continue }
+      for at in start - 1..=start + code.size {
+        for slip in ["", "\"", "[", "]", ",", "x", "7"] {
+          damaged = text[..at] + slip + text[at + 1..]
+          if damaged == text { continue }
+          book = Logbook.read(damaged)
+          expect book.has_lost_progress and lost_count(whole, book) <= 1
+          slip_count += 1
+        }
+      }
+    }
+  }
+
+  expect slip_count > 1000
+}
+
+test "made lakes keep their entries in a logbook that's cut short, or whose version is damaged" {
+  whole = mixed_logbook()
+  text = json.encode(whole)
+  var lost = 7
+  for size in 0..text.size {
+    now = lost_count(whole, Logbook.read(text[..size]))
+    expect now == lost or now == lost - 1
+    lost = now
+  }
+
+  expect lost == 0
+  for version in [`"stet_version":1,`, `"stet_version":3,`, ""] {
+    expect lost_count(whole, Logbook.read(text.replace(`"stet_version":2,`, version))) == 0
   }
 }

@@ -1,31 +1,34 @@
 // Finds what can still be read in the text of a damaged logbook, even if it's no longer JSON.
 import json { Json }
+import ./lake_id { LakeId }
 import ./lakes { LakeNumber }
 
 const field_names = [`"last_lake"`, `"attempts"`, `"marks"`]
 const digits_and_blanks = ascii_set("0123456789 \t\r\n")
 
-// A saved `[number, value]`. Its value is none if only the number can be read.
-pub data Saved<T> { number: LakeNumber, value: T? }
+// A saved `[id, value]`. Its value is none if only the id can be read.
+pub data Saved<T> { id: LakeId, value: T? }
 
-pub fn last_lake(text: Str) -> LakeNumber? {
-  doc = json.parse(text) catch _ { return leading_number(try after_name(text, "last_lake")) }
-  LakeNumber.of(try doc.at("last_lake").as_int())
+pub fn last_lake(text: Str) -> LakeId? {
+  doc = json.parse(text) catch _ { return leading_id(try after_name(text, "last_lake")) }
+  saved = doc.at("last_lake")
+  if saved.as_text() is some(code) { return made_id(code) }
+  LakeId.numbered(try LakeNumber.of(try saved.as_int()))
 }
 
-// The entries of the list that has this name, apart from those whose number can't be read.
+// The entries of the list that has this name, apart from those whose id can't be read.
 pub fn entries<T: Json + Owned>(text: Str, name: Str) -> List<Saved<T>> {
   var found = List<Saved<T>>()
   for entry in entry_texts(text, name) {
-    number = leading_number(entry.strip_prefix("[") else continue) else continue
-    found.push(Saved { number, value: value_of<T>(entry) })
+    id = leading_id(entry.strip_prefix("[") else continue) else continue
+    found.push(Saved { id, value: value_of<T>(entry) })
   }
 
   found
 }
 
 fn value_of<T: Json + Owned>(entry: Str) -> T? {
-  (_, value) = json.decode_strict<(Int, T)>(entry, ignores_unknown_names: true) catch _ {
+  (_, value) = json.decode_strict<(LakeId, T)>(entry, ignores_unknown_names: true) catch _ {
     return none
   }
 
@@ -45,13 +48,13 @@ fn after_name(text: Str, name: Str) -> Str? {
 }
 
 // One entry's stray bracket or quote mustn't swallow the next, so this cuts a list wherever an
-// entry seems to start. That's at a bracket and a lake's number, which no sound entry has inside
+// entry seems to start. That's at a bracket and a lake's id, which no sound entry has inside
 // it.
 fn cut_entries(list: Str) -> List<Text> {
   items = list.trim().strip_prefix("[") else list
   var starts = List<Int>()
   for at, byte in items.bytes {
-    if byte == '[' and leading_number(items[at + 1..]) is not none and follows_entry(items[..at]) {
+    if byte == '[' and leading_id(items[at + 1..]) is not none and follows_entry(items[..at]) {
       starts.push(at)
     }
   }
@@ -76,6 +79,16 @@ fn bracketed(text: Str) -> Str {
   }
 
   text
+}
+
+fn leading_id(text: Str) -> LakeId? {
+  quoted = text.trim().strip_prefix("\"") else return LakeId.numbered(try leading_number(text))
+  made_id(quoted.cut('"').0)
+}
+
+fn made_id(code: Str) -> LakeId? {
+  id = LakeId.made(code)
+  if id.is_intact() { id } else { none }
 }
 
 // A number that runs into the end of the text, or into junk, may have lost digits.

@@ -36,7 +36,7 @@ fn saved_book(tab: BrowserTab) -> Logbook { Logbook.read(tab.stored(:local, "log
 // The layouts of lakes 1 to 3. A claim in game.stet ties them to what the tab shows.
 fn saved_layouts(tab: BrowserTab) -> List<Upwellings> {
   book = saved_book(tab)
-  List.filled_by(3, i => book.resume(i + 1, lakes.lake(i + 1)).upwellings)
+  List.filled_by(3, i => book.resume(:numbered(i + 1), lakes.lake(i + 1)).upwellings)
 }
 
 // Saves a layout as another tab would.
@@ -47,7 +47,7 @@ fn save_elsewhere(
   is_heard: Bool = true,
 ) {
   var book = saved_book(tab)
-  book.write(number, lakes.lake(number), Attempt { upwellings })
+  book.write(:numbered(number), lakes.lake(number), Attempt { upwellings })
   tab.store(:local, "logbook", json.encode(book), is_heard: is_heard)
 }
 
