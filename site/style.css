@@ -77,6 +77,8 @@ h1 {
   font-size: 2.5rem;
   font-weight: 400;
   line-height: 1.15;
+  white-space: pre-wrap;
+  overflow-wrap: anywhere;
 }
 
 .stage {

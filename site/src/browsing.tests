@@ -1,7 +1,10 @@
 // What the page tests share. They give places in the lake's units.
 import json
 import test_tabs { BrowserTab, TestColor, css, open_blank_tab, wait }
+import ./address
 import ./geometry { Point, Spot }
+import ./helpers { lake_of }
+import ./lake_id { LakeId }
 import ./lakes
 import ./logbook { Attempt, Logbook }
 import ./upwellings { Upwellings }
@@ -10,13 +13,17 @@ import ./upwellings { Upwellings }
 pub const first_version_logbook: [u8] = embed "samples/logbook.json"
 
 // Painting is slow without a GPU, so the tests ask for few frames and for lava that holds still.
-pub fn open_lake(number: Int) -> BrowserTab {
-  tab = open_blank_tab()
+pub fn open_address(address: Str, browser: Str = "tab") -> BrowserTab {
+  tab = open_blank_tab(browser: browser)
   tab.set_frame_rate(10)
   tab.set_reduced_motion(true)
-  tab.visit("/?lake={number}")
+  tab.visit(address)
   tab
 }
+
+pub fn open_lake(number: Int) -> BrowserTab { open_address("/?lake={number}") }
+
+pub fn link_to(id: LakeId) -> Text { "/{address.of_lake(id)}" }
 
 // Opens "/" in a browser that has this text saved as its logbook.
 pub fn open_saved(logbook: Str) -> BrowserTab {
@@ -78,6 +85,13 @@ pub fn start_of(number: Int, index: Int) -> Point {
 
 pub fn home_of(number: Int, index: Int) -> Point {
   lakes.lake(number).yesterday.all[index].spot.point()
+}
+
+// Drags a lake's loose upwellings from where they start, one to each of these places.
+pub fn drag_loose(tab: BrowserTab, id: LakeId, places: [Point]) {
+  for i, each in lake_of(id).start.all.filter(each => not each.is_anchored) {
+    drag(tab, each.spot.point(), places.get(i) else break)
+  }
 }
 
 pub fn heading(tab: BrowserTab) -> List<Text> { tab.texts(css(".heading > *")) }

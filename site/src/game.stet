@@ -2,6 +2,7 @@
 import router
 import storage
 import extra/undo
+import ./address { Destination }
 import ./crust { Crust }
 import ./geometry { Point, Spot, whole_lake }
 import ./guides { Guide }
@@ -21,13 +22,17 @@ data Trail { history: undo.History<Upwellings>, end: Attempt }
 live slot = storage.slot("logbook", Logbook(), from_text: read_book, on.outside_change: catch_up())
 pub live book = @slot.value
 
-pub var showing: LakeId = lake_in_address() else @book.last_lake
-pub live number: LakeNumber = if @showing is :numbered(shown) { shown } else { 1 }
-pub live entry = lakes.entry(@number)
+var arrival = destination_in_address()
+
+pub var showing: LakeId = if @arrival is :lake(id) { id } else { last_played() }
+pub live story = @showing.story()
 pub live lake = @showing.lake() else panic("only a fair lake is opened")
 
+// This lasts until the player moves or goes elsewhere.
+pub var has_unread_link = @arrival == :unreadable
+
 // However the player got here, the address can be shared.
-tested claim lake_in_address() == @showing
+tested claim destination_in_address() == :lake(@showing)
 
 // Another tab may save this lake too, so `seen` is what this one last read or wrote.
 live saved = @book.resume(@showing, @lake)
@@ -87,14 +92,15 @@ pub fn toggle_guides() {
   @notice = ""
 }
 
-fn lake_in_address() -> LakeId? {
-  LakeId.numbered(try LakeNumber.of(try router.query("lake")?.to_int()))
-}
+fn destination_in_address() -> Destination { address.destination(router.url, router.query("lake")) }
+
+// Only a logbook that was written by hand can name an unfair lake.
+fn last_played() -> LakeId { if @book.last_lake.can_open() { @book.last_lake } else { :numbered(1) } }
 
 task show_lake_in_address {
   restart on @showing
 
-  router.replace("?lake={@number}")
+  router.replace(address.of_lake(@showing))
 }
 
 fn read_book(text: Str) -> Logbook? { Logbook.read(text) }
@@ -125,6 +131,8 @@ task drop_misfit {
 
 pub fn open(next: LakeId) {
   if next == @showing { return }
+  @has_unread_link = not next.can_open()
+  if @has_unread_link { return }
   if @history.can_undo() { @trails[@showing] = Trail { history: @history, end: @seen } }
   change_book(it => it.visit(next))
   forget_stale_trails()
@@ -157,7 +165,7 @@ fn catch_up() {
 }
 
 // The last lake leads back to the first.
-pub fn open_next() { open(:numbered(LakeNumber.of(@number + 1) else 1)) }
+pub fn open_after(number: LakeNumber) { open(:numbered(LakeNumber.of(number + 1) else 1)) }
 
 pub fn undo_move() {
   if @is_dragging { return cancel_drag() }
@@ -265,6 +273,7 @@ fn finish_move(before: Upwellings, is_hint: Bool = false) {
 
 // The logbook remembers a hint until the lake is won, so only the hint's own move reports it.
 fn save(is_hint: Bool = false) {
+  @has_unread_link = false
   (played, puzzle, expected) = (@showing, @lake, @seen)
   attempt = Attempt { upwellings: @upwellings, was_helped: is_hint }
 

@@ -1,6 +1,8 @@
 // The buttons that lead to each lake, and show which have been matched.
+import icons { Icon }
 import widgets/dialog
 import ./game
+import ./lake_id { LakeId }
 import ./lakes { LakeNumber, last_lake, named_lakes }
 
 const chapters = ["Clear air", "Steam", "Junctions"]
@@ -12,18 +14,24 @@ pub view LakePicker() {
       <div role="group" aria-label={chapter}>
         <span>{chapter}</span>
         for place in 1..=lakes_per_chapter {
-          <LakeButton number={row * lakes_per_chapter + place}/>
+          <LakeButton id={:numbered(row * lakes_per_chapter + place)}/>
         }
       </div>
     }
     <div role="group" aria-label="The wilds">
       <span>"The wilds"</span>
-      if game.number > named_lakes.size { <LakeButton number={game.number}/> }
+      if game.showing is :numbered(number) and number > named_lakes.size {
+        <LakeButton id={game.showing}/>
+      }
       <button class="wander" on.click={game.open(:numbered(random_wild_lake()))}>
         "Random lake"
       </button>
-      <PlayedLakes/>
     </div>
+    <div role="group" aria-label="By hand">
+      <span>"By hand"</span>
+      if game.showing is :made(_) { <LakeButton id={game.showing}/> }
+    </div>
+    <div><PlayedLakes/></div>
   </nav>
 }
 
@@ -44,7 +52,7 @@ view PlayedLakes() {
       } else {
         <ul>
           for number in numbers {
-            <li><LakeButton number={number} on.open={@is_open = false}/></li>
+            <li><LakeButton id={:numbered(number)} on.open={@is_open = false}/></li>
           }
         </ul>
       }
@@ -52,21 +60,22 @@ view PlayedLakes() {
   }
 }
 
-view LakeButton(number: LakeNumber, on.open) {
-  live mark = game.book.mark(:numbered(number))
-  live title = "Lake {number}, {lakes.entry(number).name}, {@mark.label}"
+view LakeButton(id: LakeId, on.open) {
+  live mark = game.book.mark(id)
+  live story = id.story()
+  live title = "{@story.label}, {@story.name}, {@mark.label}"
 
   <button
     class="lake mark-{@mark.name}"
     aria-label={@title}
     data-tip={@title}
-    aria-current={number == game.number}
+    aria-current={id == game.showing}
     on.click={
-      game.open(:numbered(number))
+      game.open(id)
       on.open()
     }
   >
-    "{number}"
+    if id is :numbered(number) { "{number}" } else { <Icon name={icons.hammer}/> }
   </button>
 }
 

@@ -98,13 +98,21 @@ pub const named_lakes: List<Entry> = [
 
 pub fn entry(number: LakeNumber) -> Entry {
   if number <= named_lakes.size { return named_lakes[number - 1] }
+  recipe = wild_recipe(number)
   Entry {
     name: "Wild Lake",
-    recipe: wild_recipe(number),
+    recipe,
     seed: number,
-    brief: "Nobody chose this one. It's the same for everyone, though, so you can send its address to a friend.",
+    brief: "{instructions(recipe.style)} This lake is the same for everyone, so you can send its address to a friend.",
     lesson: "The lake will have shifted again by tomorrow. There's always another.",
   }
+}
+
+// What to do with each kind of sketch, for someone who has been sent a lake and has never played.
+pub table instructions(style: Style) -> Str {
+  :cracks => "Drag the bright upwellings until a glowing crack lies along each pale stroke."
+  :steam(_) => "Drag the bright upwellings until a glowing crack lies along each pale stroke. Do as you like under the steam."
+  :junctions => "Drag the bright upwellings until three glowing cracks meet inside each pale ring."
 }
 
 // The three styles take turns. Each runs through its sizes, with and without anchors.

@@ -3,8 +3,8 @@ import ./game
 
 pub view Heading() {
   <hgroup class="heading">
-    <p>"Lake {game.number}"</p>
-    <h2>{game.entry.name}</h2>
+    <p>{game.story.label}</p>
+    <h2 dir="auto">{game.story.name}</h2>
   </hgroup>
 }
 
@@ -25,14 +25,17 @@ pub view Story() {
   <div class="story" aria-live="polite">
     if game.has_won() {
       <h3>"Just like yesterday"</h3>
-      <p>{game.entry.lesson}</p>
+      <p>{game.story.lesson}</p>
     } else {
-      <p>{game.entry.brief}</p>
+      <p>{game.story.brief}</p>
       if not game.notice.is_empty() {
         <p class="notice">{game.notice}</p>
       } else if game.shows_guides {
         <p class="advice">{guide_advice()}</p>
       }
+    }
+    if game.has_unread_link {
+      <p class="notice">"The link couldn't be read, so this is a different lake."</p>
     }
     if game.book.has_lost_progress {
       <p class="notice">"Some saved progress couldn't be read."</p>
@@ -40,7 +43,7 @@ pub view Story() {
   </div>
 }
 
-fn shows_junctions() -> Bool { game.entry.recipe.style == :junctions }
+fn shows_junctions() -> Bool { game.story.style == :junctions }
 
 fn guide_advice() -> Str {
   if shows_junctions() {

@@ -5,9 +5,11 @@ import ./game
 pub view Toolbar() {
   <div class="tools">
     if game.has_won() {
-      <button class="primary" autofocus on.click={game.open_next()}>
-        "Next lake"<Icon name={icons.arrow_right}/>
-      </button>
+      if game.showing is :numbered(number) {
+        <button class="primary" autofocus on.click={game.open_after(number)}>
+          "Next lake"<Icon name={icons.arrow_right}/>
+        </button>
+      }
       <button on.click={game.start_over()}><Icon name={icons.rotate_ccw}/>"Play again"</button>
     } else {
       <button aria-pressed={game.shows_guides} on.click={game.toggle_guides()}>
