@@ -293,15 +293,50 @@ canvas.won { cursor: default }
   padding-inline: 1rem;
 }
 
-.played ul {
-  display: grid;
-  grid-template-columns: repeat(auto-fill, 2.5rem);
-  justify-content: space-between;
-  gap: 0.6rem;
+.played .lists {
   padding: 0.4rem;
   overflow-y: auto;
   scroll-padding: 0.4rem;
+}
+
+.played h3 {
+  color: var(--ash);
+  font-size: 1.1rem;
+  font-weight: 400;
+}
+
+.played ul {
+  display: grid;
+  gap: 0.6rem;
+  margin: 0.6rem 0 0;
+  padding: 0;
   list-style: none;
+}
+
+.played ul + h3 { margin-top: 1.25rem }
+
+.played .wild {
+  grid-template-columns: repeat(auto-fill, 2.5rem);
+  justify-content: space-between;
+}
+
+.played .made button {
+  justify-content: space-between;
+  width: 100%;
+  height: auto;
+  min-height: 2.5rem;
+  padding: 0.4rem 1rem;
+  text-align: start;
+}
+
+.played bdi {
+  white-space: pre-wrap;
+  overflow-wrap: anywhere;
+}
+
+.played small {
+  flex: none;
+  color: inherit;
 }
 
 .played li { margin: 0 }

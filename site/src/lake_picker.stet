@@ -35,29 +35,59 @@ pub view LakePicker() {
   </nav>
 }
 
-// The button that lists the wild lakes that have been played, and its dialog.
+// The button that lists the made and wild lakes that have been played, and its dialog.
 view PlayedLakes() {
   var is_open = false
 
   <button class="recall" aria-haspopup="dialog" on.click={@is_open = true}>"Played lakes"</button>
   if @is_open {
-    numbers = game.book.played_wild_lakes()
-    <dialog.Dialog class="played" aria-label="Wild lakes you've played" on.close={@is_open = false}>
+    (codes, numbers) = (game.book.played_made_lakes(), game.book.played_wild_lakes())
+    <dialog.Dialog class="played" aria-label="Lakes you've played" on.close={@is_open = false}>
       <header>
-        <h2>"Wild lakes you've played"</h2>
+        <h2>"Lakes you've played"</h2>
         <button on.click={@is_open = false}>"Close"</button>
       </header>
-      if numbers.is_empty() {
-        <p>"Each wild lake that you make a move in will appear here."</p>
-      } else {
-        <ul>
-          for number in numbers {
-            <li><LakeButton id={:numbered(number)} on.open={@is_open = false}/></li>
-          }
-        </ul>
-      }
+      <div class="lists">
+        if codes.is_empty() and numbers.is_empty() {
+          <p>"Each made or wild lake that you make a move in will appear here."</p>
+        }
+        if not codes.is_empty() {
+          <h3>"Made lakes"</h3>
+          <ul class="made">
+            for code in codes {
+              <li><MadeLakeRow id={:made(code)} on.open={@is_open = false}/></li>
+            }
+          </ul>
+        }
+        if not numbers.is_empty() {
+          <h3>"Wild lakes"</h3>
+          <ul class="wild">
+            for number in numbers {
+              <li><LakeButton id={:numbered(number)} on.open={@is_open = false}/></li>
+            }
+          </ul>
+        }
+      </div>
     </dialog.Dialog>
   }
+}
+
+view MadeLakeRow(id: LakeId, on.open) {
+  live mark = game.book.mark(id)
+  live name = id.story().name
+
+  <button
+    class="mark-{@mark.name}"
+    aria-label="{@name}, {@mark.label}"
+    aria-current={id == game.showing}
+    on.click={
+      game.open(id)
+      on.open()
+    }
+  >
+    <bdi>{@name}</bdi>
+    <small>{@mark.label}</small>
+  </button>
 }
 
 view LakeButton(id: LakeId, on.open) {

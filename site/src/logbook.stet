@@ -1,5 +1,6 @@
 // What's kept between visits.
 import json { Json }
+import unicode
 import ./lake_id { LakeId }
 import ./lakes { LakeNumber, named_lakes }
 import ./maker { Lake }
@@ -191,6 +192,27 @@ pub fn Logbook.played_wild_lakes(self) -> List<LakeNumber> {
   }
 
   unmarked + marked
+}
+
+// Their codes. Those without a mark come first, and each group is in order of name.
+pub fn Logbook.played_made_lakes(self) -> List<Text> {
+  var rows = List<(Bool, Text, Text)>()
+  for id in Set.of(@attempts.keys() + @marks.keys()) {
+    :made(code) = id else continue
+    rows.push((@mark(id) != :unmatched, alphabetical(id.story().name), code))
+  }
+
+  rows.sorted().map(row => row.2)
+}
+
+// A name without its case or accents, so that "Åsa" comes between "Amber" and "ash".
+fn alphabetical(name: Str) -> Text {
+  var letters = ""
+  for letter in unicode.nfd(unicode.name_key(name)).chars {
+    if letter is not '\u{300}'..='\u{36f}' { letters.push_char(letter) }
+  }
+
+  letters
 }
 
 pub fn Logbook.has_saved(self, id: LakeId, attempt: Attempt) -> Bool {

@@ -163,6 +163,23 @@ test "a number that's no lake's is damage in a logbook of the first version too"
   expect book.has_lost_progress and book.marks.keys() == [LakeId.numbered(4)]
 }
 
+test "made lakes are listed once each, those without a mark first, and then by name" {
+  var book = Logbook()
+  lake = lake_of(made(""))
+  for (name, is_won) in [
+    ("Zinc", false), ("ash", true), ("Basalt", true), ("Åsa", true), ("Amber", true),
+    ("cinder", false), ("火", false), ("", false),
+  ] {
+    upwellings = if is_won { lake.yesterday } else { lake.start }
+    book.write(made(name), lake, Attempt { upwellings, was_helped: name == "ash" })
+  }
+
+  book.write(:numbered(13), lake, Attempt { upwellings: lake.start })
+  book.visit(made("Only seen"))
+  expect book.played_made_lakes().map(code => LakeId.made(code).story().name)
+    == ["cinder", "Unnamed Lake", "Zinc", "火", "Amber", "Åsa", "ash", "Basalt"]
+}
+
 // One of the names is that of a field, and one has what would end an entry.
 fn mixed_logbook() -> Logbook {
   var book = Logbook()

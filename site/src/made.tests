@@ -121,3 +121,36 @@ test "the story of a made or wild lake says what to do with its kind of sketch" 
     }
   }
 }
+
+test "Played lakes lists the made lakes by name and mark, and leads back to each" {
+  set_time_limit(120s)
+  (ash, basalt) = (made("Ash"), made("Basalt"))
+  tab = open_address(link_to(ash))
+  drag_loose(tab, ash, homes)
+  tab.visit(link_to(made("Only seen")))
+  tab.visit(link_to(basalt))
+  expect tab.is_disabled("Reset") and tab.is_visible("Made lake, Basalt, not matched yet")
+  drag_loose(tab, basalt, [vec2(-300.0, -20.0)])
+  tab.click("Lake 1, First Light, not matched yet")
+  tab.reload()
+  tab.click("Played lakes")
+  expect tab.texts(css("dialog h3")) == ["Made lakes"]
+  expect tab.texts(css(".made bdi, .made small")) == ["Basalt", "not matched yet", "Ash", "matched"]
+  tab.click("Basalt, not matched yet")
+  expect tab.address() == link_to(basalt) and has_upwelling(tab, vec2(-300.0, -20.0))
+}
+
+test "the longest name fits a small phone, over the lake and in the list" {
+  set_time_limit(120s)
+  tab = open_lake(13)
+  tab.press("h")
+  tab.visit(link_to(made("W".repeat(30))))
+  tab.resize(320, 568)
+  for _ in 0..2 { tab.press("h") }
+  tab.click("Played lakes")
+  expect tab.texts(css("dialog h3")) == ["Made lakes", "Wild lakes"]
+  expect not tab.overflows_horizontally(css(".heading h2, .lists, .made button"))
+  for box in tab.bounding_boxes(css("main :is(h2, button, bdi, small)")) {
+    expect box.x >= 0.0 and box.x + box.width <= 320.0
+  }
+}

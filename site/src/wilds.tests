@@ -107,7 +107,7 @@ test "all 987 wild lakes fit a small phone, and the last can be reached" {
   tab = open_saved("\{\"marks\":[{marks}]}")
   tab.resize(320, 568)
   tab.click("Played lakes")
-  expect listed(tab).size == 987 and not tab.overflows_horizontally(css("dialog ul"))
+  expect listed(tab).size == 987 and not tab.overflows_horizontally(css("dialog .lists, dialog ul"))
   for box in tab.bounding_boxes(css("dialog, dialog :is(h2, button)")) {
     expect box.x >= 0.0 and box.x + box.width <= 320.0
   }
