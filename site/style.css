@@ -64,6 +64,7 @@ h1 {
 .heading {
   grid-area: heading;
   align-self: end;
+  outline: none;
 }
 
 .heading p {
@@ -198,6 +199,40 @@ canvas.won { cursor: default }
 .tools button[aria-pressed="true"] {
   border-color: var(--violet);
   color: var(--violet);
+}
+
+.workbench { gap: 0.6rem }
+
+.chosen { align-items: center }
+.chosen button { flex: 0 0 4.75rem }
+
+.chosen p {
+  flex: 1;
+  color: var(--ash);
+  font-size: 0.875rem;
+  font-variant-numeric: tabular-nums;
+  line-height: 1.3;
+}
+
+.chosen span { white-space: nowrap }
+
+.pairs {
+  display: grid;
+  grid-template-columns: 1fr 1fr;
+}
+
+.workbench label {
+  grid-template-columns: auto minmax(0, 1fr);
+  align-items: center;
+  gap: 0.75rem;
+  color: var(--ash);
+}
+
+.workbench input {
+  min-height: 2.75rem;
+  border: 1px solid var(--seam);
+  background: rgb(255 255 255 / 0.03);
+  color: var(--bone);
 }
 
 .lakes {

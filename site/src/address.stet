@@ -3,10 +3,13 @@ import ./lake_id { LakeId }
 import ./lakes { LakeNumber }
 
 // `nowhere` is for an address such as "/", which isn't meant to name a lake.
-pub type Destination = lake(LakeId) | unreadable | nowhere
+pub type Destination = lake(LakeId) | workshop | unreadable | nowhere
+
+pub const of_workshop: Href = "?workshop"
 
 // `word` is what the address gives for "lake".
 pub fn destination(address: Str, word: Str?) -> Destination {
+  if address.ends_with("?workshop") { return :workshop }
   text = word else return if is_mangled(address) { :unreadable } else { :nowhere }
   id: LakeId = if text.to_int() is some(number) {
     :numbered(LakeNumber.of(number) else return :unreadable)

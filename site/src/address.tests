@@ -12,6 +12,7 @@ test "an address names a lake by its number or its code" {
     expect follow("/{of_lake(id)}") == :lake(id) and follow("/{of_lake(id)}&from=mail") == :lake(id)
   }
 
+  expect follow("/{of_workshop}") == :workshop
   for plain in ["/", "/?", "/?from=mail", "/#top"] { expect follow(plain) == :nowhere }
   for word in ["0", "1000", "41x", "", "m"] { expect follow("/?lake={word}") == :unreadable }
 }

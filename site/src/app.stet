@@ -1,5 +1,6 @@
 // A puzzle in which the player drags the upwellings under a lava lake to match a sketch.
 import widgets/tooltips
+import ./game
 import ./help { Help }
 import ./keys
 import ./lake_picker { LakePicker }
@@ -8,6 +9,7 @@ import ./panel { Heading, Story, Tally }
 import ./sound { SoundButton }
 import ./speaker { BrowserSpeaker, Speaker }
 import ./toolbar { Toolbar }
+import ./workbench { Workbench }
 
 with Speaker = BrowserSpeaker {}
 
@@ -31,11 +33,15 @@ view Page() {
     </header>
     <Heading/>
     <div class="stage"><LakeView/></div>
-    <section class="play">
-      <Tally/>
-      <Story/>
-      <Toolbar/>
-    </section>
+    if game.shows_workshop {
+      <Workbench/>
+    } else {
+      <section class="play">
+        <Tally/>
+        <Story/>
+        <Toolbar/>
+      </section>
+    }
     <LakePicker/>
     <tooltips.Tooltips/>
   </main>

@@ -2,6 +2,7 @@
 import json
 import test_tabs { BrowserTab, TestColor, css, open_blank_tab, wait }
 import ./address
+import ./draft { Draft, Pattern }
 import ./geometry { Point, Spot }
 import ./helpers { lake_of }
 import ./lake_id { LakeId }
@@ -22,6 +23,16 @@ pub fn open_address(address: Str, browser: Str = "tab") -> BrowserTab {
 }
 
 pub fn open_lake(number: Int) -> BrowserTab { open_address("/?lake={number}") }
+
+// Opens the workshop in a browser that has this draft saved.
+pub fn open_draft(pattern: Pattern, name: Str = "") -> BrowserTab {
+  tab = open_address("/?workshop")
+  tab.store(:local, "draft", json.encode(Draft { name, pattern }))
+  tab.reload()
+  tab
+}
+
+pub fn saved_draft(tab: BrowserTab) -> Draft { json.decode<Draft>(tab.stored(:local, "draft") else "") }
 
 pub fn link_to(id: LakeId) -> Text { "/{address.of_lake(id)}" }
 
@@ -60,6 +71,16 @@ pub fn color_at(tab: BrowserTab, point: Point) -> TestColor {
 pub fn is_molten(color: TestColor) -> Bool { color.r > 230 and color.g > 110 }
 
 pub fn is_chalk(color: TestColor) -> Bool { color.b > 150 and color.b > color.r }
+
+pub fn touch(tab: BrowserTab, point: Point, finger: Int) {
+  pixel = pixel_of(tab, point)
+  tab.finger_down(css("canvas"), pixel.x, pixel.y, finger: finger)
+}
+
+pub fn swipe(tab: BrowserTab, point: Point, finger: Int) {
+  pixel = pixel_of(tab, point)
+  tab.finger_move(css("canvas"), pixel.x, pixel.y, finger: finger)
+}
 
 pub fn point_at(tab: BrowserTab, point: Point) {
   pixel = pixel_of(tab, point)

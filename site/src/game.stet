@@ -28,11 +28,14 @@ pub var showing: LakeId = if @arrival is :lake(id) { id } else { last_played() }
 pub live story = @showing.story()
 pub live lake = @showing.lake() else panic("only a fair lake is opened")
 
+// The workshop covers the lake, which stays as it was left.
+pub var shows_workshop = @arrival == :workshop
+
 // This lasts until the player moves or goes elsewhere.
 pub var has_unread_link = @arrival == :unreadable
 
 // However the player got here, the address can be shared.
-tested claim destination_in_address() == :lake(@showing)
+tested claim destination_in_address() == if @shows_workshop { Destination.workshop } else { :lake(@showing) }
 
 // Another tab may save this lake too, so `seen` is what this one last read or wrote.
 live saved = @book.resume(@showing, @lake)
@@ -97,10 +100,10 @@ fn destination_in_address() -> Destination { address.destination(router.url, rou
 // Only a logbook that was written by hand can name an unfair lake.
 fn last_played() -> LakeId { if @book.last_lake.can_open() { @book.last_lake } else { :numbered(1) } }
 
-task show_lake_in_address {
-  restart on @showing
+task keep_address_true {
+  restart on @showing, @shows_workshop
 
-  router.replace(address.of_lake(@showing))
+  router.replace(if @shows_workshop { address.of_workshop } else { address.of_lake(@showing) })
 }
 
 fn read_book(text: Str) -> Logbook? { Logbook.read(text) }
@@ -129,7 +132,17 @@ task drop_misfit {
   change_book(it => it.drop_misfit(shown, puzzle))
 }
 
+pub fn open_workshop() {
+  cancel_drag()
+  @has_unread_link = false
+  @shows_workshop = true
+
+  // On a phone, this also brings the lake back into view.
+  Window.focus("heading")
+}
+
 pub fn open(next: LakeId) {
+  @shows_workshop = false
   if next == @showing { return }
   @has_unread_link = not next.can_open()
   if @has_unread_link { return }

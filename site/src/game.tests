@@ -1,23 +1,13 @@
 import json
-import test_tabs { BrowserTab, css }
+import test_tabs { css }
 import vectors { vec2 }
 import ./browsing {
   color_at, drag, has_upwelling, hold, home_of, is_chalk, is_won, open_lake, open_nearly_won,
-  pixel_of, start_of, tally, wait_for_paint,
+  start_of, swipe, tally, touch, wait_for_paint,
 }
 import ./geometry { distance }
 
 with test_tabs
-
-fn touch(tab: BrowserTab, point: Point, finger: Int) {
-  pixel = pixel_of(tab, point)
-  tab.finger_down(css("canvas"), pixel.x, pixel.y, finger: finger)
-}
-
-fn swipe(tab: BrowserTab, point: Point, finger: Int) {
-  pixel = pixel_of(tab, point)
-  tab.finger_move(css("canvas"), pixel.x, pixel.y, finger: finger)
-}
 
 test "a lake is won when the player lets go on a match, and then it holds still" {
   tab = open_lake(1)

@@ -34,6 +34,7 @@ live commands = if game.chosen is none or game.has_won() { listed } else { liste
 var listener = Listener()
 
 pub fn press(event: KeyEvent) {
+  if game.shows_workshop { return }
   command = @listener.press(event, @commands) else return
   match command {
     :choose_next => game.choose_next()

@@ -30,6 +30,9 @@ pub view LakePicker() {
     <div role="group" aria-label="By hand">
       <span>"By hand"</span>
       if game.showing is :made(_) { <LakeButton id={game.showing}/> }
+      <button class="wander" aria-current={game.shows_workshop} on.click={game.open_workshop()}>
+        "Make a lake"
+      </button>
     </div>
     <div><PlayedLakes/></div>
   </nav>
@@ -79,7 +82,7 @@ view MadeLakeRow(id: LakeId, on.open) {
   <button
     class="mark-{@mark.name}"
     aria-label="{@name}, {@mark.label}"
-    aria-current={id == game.showing}
+    aria-current={is_current(id)}
     on.click={
       game.open(id)
       on.open()
@@ -99,7 +102,7 @@ view LakeButton(id: LakeId, on.open) {
     class="lake mark-{@mark.name}"
     aria-label={@title}
     data-tip={@title}
-    aria-current={id == game.showing}
+    aria-current={is_current(id)}
     on.click={
       game.open(id)
       on.open()
@@ -108,6 +111,8 @@ view LakeButton(id: LakeId, on.open) {
     if id is :numbered(number) { "{number}" } else { <Icon name={icons.hammer}/> }
   </button>
 }
+
+fn is_current(id: LakeId) -> Bool { id == game.showing and not game.shows_workshop }
 
 fn random_wild_lake() -> LakeNumber {
   named_lakes.size + 1 + Random.below(last_lake - named_lakes.size)

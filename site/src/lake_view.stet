@@ -1,35 +1,66 @@
 // The canvas that shows the lake, and takes the drags.
 import browser
 import vectors { vec2 }
+import ./crust { Crust }
 import ./game
 import ./geometry { Point }
 import ./paint/shapes { extent, resize }
 import ./paint/flare
 import ./paint/scene { Painter, Scene }
+import ./workshop
 
 // A larger canvas would look no sharper, and would slow the frames.
 const most_pixels = 1600
 
-live scene = Scene {
-  upwellings: game.upwellings,
-  crust: game.crust,
-  sketch: game.lake.sketch,
-  chosen: if game.has_won() { none } else { game.chosen },
-  guides: game.guide_lines,
+live scene = if game.shows_workshop { draft_scene() } else { game_scene() }
+live shows_win = game.has_won() and not game.shows_workshop
+
+fn game_scene() -> Scene {
+  Scene {
+    upwellings: game.upwellings,
+    crust: game.crust,
+    sketch: game.lake.sketch,
+    chosen: if game.has_won() { none } else { game.chosen },
+    guides: game.guide_lines,
+  }
 }
 
+fn draft_scene() -> Scene {
+  Scene {
+    upwellings: workshop.pattern.upwellings,
+    crust: Crust.over(workshop.pattern.upwellings),
+    sketch: workshop.pattern.sketch(),
+    chosen: if workshop.chosen is some(:upwelling(index)) { index } else { none },
+    chosen_cloud: if workshop.chosen is some(:cloud(index)) { index } else { none },
+  }
+}
+
+// The game and the workshop each ignore a pointer that isn't dragging for them.
 pub view LakeView() {
   <canvas
     role="img"
     aria-label="The lava lake"
-    class.dragging={game.is_dragging}
-    class.won={game.has_won()}
-    on.pointerdown={if event.button == 0 { game.grab(event.id, point_under(event)) }}
-    on.pointermove={game.pull(event.id, point_under(event))}
-    on.pointerup={game.let_go(event.id)}
-    on.pointercancel={game.lose_pointer(event.id)}
+    class.dragging={game.is_dragging or workshop.is_dragging}
+    class.won={@shows_win}
+    on.pointerdown={if event.button == 0 { grab(event.id, point_under(event)) }}
+    on.pointermove={
+      game.pull(event.id, point_under(event))
+      workshop.pull(event.id, point_under(event))
+    }
+    on.pointerup={
+      game.let_go(event.id)
+      workshop.let_go(event.id)
+    }
+    on.pointercancel={
+      game.lose_pointer(event.id)
+      workshop.lose_pointer(event.id)
+    }
     on.mount={await animate(element)}
   ></canvas>
+}
+
+fn grab(pointer: Int, point: Point) {
+  if game.shows_workshop { workshop.grab(pointer, point) } else { game.grab(pointer, point) }
 }
 
 fn point_under(event: PointerEvent) -> Point {
@@ -41,7 +72,7 @@ fn animate(canvas: HTMLCanvasElement) {
   var won_at: F64? = none, still: Scene? = none
   loop {
     seconds = (await Window.next_frame()) / 1000.0
-    won_at = if game.has_won() { won_at else seconds } else { none }
+    won_at = if @shows_win { won_at else seconds } else { none }
     was_wiped = resize(canvas, pixels_across(canvas))
     if not Window.matches_media("(prefers-reduced-motion: reduce)") {
       painter.paint(@scene, seconds, won_at.map(start => seconds - start))

@@ -27,7 +27,10 @@ test "two browsers get the same lake from a link, and a win marks it" {
     expect tab.has_text(css(".notice"), "anchored")
     drag_loose(tab, id, homes)
     expect is_won(tab) and tab.is_visible("Made lake, <b>Åsa & Bo</b> #1, matched")
-    expect tab.address() == link_to(id) and not tab.is_visible("Next lake")
+    expect tab.address() == link_to(id)
+      and tab.texts(css(".tools button")) == ["Make a lake", "Play again"]
+    tab.press("enter")
+    expect heading(tab) == ["Workshop", "Unnamed Lake"]
     tab.close()
   }
 }

@@ -1,10 +1,11 @@
 // The words beside the lake.
 import ./game
+import ./workshop
 
 pub view Heading() {
-  <hgroup class="heading">
-    <p>{game.story.label}</p>
-    <h2 dir="auto">{game.story.name}</h2>
+  <hgroup id="heading" class="heading" tabindex="-1">
+    <p>{if game.shows_workshop { "Workshop" } else { game.story.label }}</p>
+    <h2 dir="auto">{if game.shows_workshop { workshop.draft.title() } else { game.story.name }}</h2>
   </hgroup>
 }
 

@@ -9,6 +9,10 @@ pub view Toolbar() {
         <button class="primary" autofocus on.click={game.open_after(number)}>
           "Next lake"<Icon name={icons.arrow_right}/>
         </button>
+      } else {
+        <button class="primary" autofocus on.click={game.open_workshop()}>
+          <Icon name={icons.hammer}/>"Make a lake"
+        </button>
       }
       <button on.click={game.start_over()}><Icon name={icons.rotate_ccw}/>"Play again"</button>
     } else {

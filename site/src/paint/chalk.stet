@@ -68,3 +68,9 @@ pub fn paint_cloud(pen: Pen, cloud: Disc, seconds: F64) {
     fill_glow(pen, center, cloud.radius * size, stops)
   }
 }
+
+// A cloud that's chosen has a white circle, as an upwelling does. It's just where strokes are cut.
+pub fn outline_cloud(pen: Pen, cloud: Disc) {
+  trace_circle(pen, cloud.center, cloud.radius)
+  stroke(pen, "rgb(255 244 214 / 0.85)", 2.5)
+}

@@ -19,7 +19,8 @@ pub data Scene {
   crust: Crust,
   sketch: Sketch,
   chosen: Int?,
-  guides: List<Guide>,
+  chosen_cloud: Int? = none,
+  guides: List<Guide> = [],
 }
 
 // The plates and the shore cost the most to paint and seldom change, so they're kept in `bed`.
@@ -67,6 +68,7 @@ pub fn Painter.paint(edit self, scene: Scene, seconds: F64, since_win: F64?) {
   @pen.global_alpha = sketch_opacity
   for cloud in scene.sketch.steam { chalk.paint_cloud(@pen, cloud, seconds) }
   @pen.global_alpha = 1.0
+  if scene.chosen_cloud is some(index) { chalk.outline_cloud(@pen, scene.sketch.steam[index]) }
   vents.paint(@pen, scene.upwellings, scene.chosen, seconds)
   ruler.paint(@pen, scene.guides)
   if since_win is some(age) { flare.paint_embers(@pen, scene.crust.cracks, age) }
