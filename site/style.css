@@ -10,6 +10,7 @@
   --ember: #ff9a3d;
   --chalk: #9fe8ff;
   --violet: #d6beff;
+  --flaw: #ff5ce1;
   --seam: #3a2a27;
 }
 
@@ -203,6 +204,20 @@ canvas.won { cursor: default }
 
 .workbench { gap: 0.6rem }
 
+.verdict { color: var(--chalk) }
+.verdict.unfair { color: var(--flaw) }
+
+.reasons {
+  margin: 0;
+  padding-inline-start: 1.25rem;
+  font-size: 0.875rem;
+}
+
+.reasons ::marker {
+  color: var(--flaw);
+  font-weight: 700;
+}
+
 .chosen { align-items: center }
 .chosen button { flex: 0 0 4.75rem }
 
@@ -222,13 +237,15 @@ canvas.won { cursor: default }
 }
 
 .workbench label {
-  grid-template-columns: auto minmax(0, 1fr);
+  display: flex;
   align-items: center;
   gap: 0.75rem;
   color: var(--ash);
 }
 
 .workbench input {
+  flex: 1;
+  min-width: 0;
   min-height: 2.75rem;
   border: 1px solid var(--seam);
   background: rgb(255 255 255 / 0.03);

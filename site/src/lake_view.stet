@@ -32,6 +32,7 @@ fn draft_scene() -> Scene {
     sketch: workshop.pattern.sketch(),
     chosen: if workshop.chosen is some(:upwelling(index)) { index } else { none },
     chosen_cloud: if workshop.chosen is some(:cloud(index)) { index } else { none },
+    reasons: workshop.reasons,
   }
 }
 

@@ -2,8 +2,10 @@
 import storage
 import extra/undo
 import ./draft { Draft, Name, Pattern, Piece, name_from }
+import ./fairness { judge }
 import ./game
 import ./geometry { Point, Spot, whole_lake }
+import ./reasons { Reason, reasons_for }
 
 // `offset` leads from the pointer to the piece. `pattern` isn't saved until the player lets go.
 data Drag { pointer: Int, piece: Piece, offset: Point, pattern: Pattern }
@@ -17,6 +19,9 @@ pub live has_lost_draft = @slot.is_unreadable
 pub live draft = Draft { name: @slot.value.name, pattern: @drag?.pattern else @slot.value.pattern }
 pub live pattern = @draft.pattern
 pub live is_new = @draft == Draft()
+
+pub live verdict = judge(@pattern)
+pub live reasons: List<Reason> = if @verdict is :unfair(flaws) { reasons_for(flaws) } else { [] }
 
 // Another tab may change the draft too, so `seen` is the pattern that this one last read or wrote.
 var seen = @slot.value.pattern

@@ -2,11 +2,13 @@
 import browser
 import ../crust { Crust, Plate }
 import ../guides { Guide }
+import ../reasons { Reason }
 import ../sketch { Sketch }
 import ../upwellings { Upwellings }
 import ./chalk
 import ./cracks
 import ./flare
+import ./flaws
 import ./lava
 import ./shapes { Pen, clear, extent, resize }
 import ./rock
@@ -21,6 +23,7 @@ pub data Scene {
   chosen: Int?,
   chosen_cloud: Int? = none,
   guides: List<Guide> = [],
+  reasons: List<Reason> = [],
 }
 
 // The plates and the shore cost the most to paint and seldom change, so they're kept in `bed`.
@@ -77,4 +80,5 @@ pub fn Painter.paint(edit self, scene: Scene, seconds: F64, since_win: F64?) {
   @pen.global_alpha = sketch_opacity
   chalk.paint_clues(@pen, scene.sketch, scene.crust)
   @pen.global_alpha = 1.0
+  flaws.paint(@pen, scene.reasons)
 }
