@@ -2,6 +2,7 @@
 import icons { Icon }
 import widgets/dialog
 import widgets/shortcuts
+import ./game
 import ./keys
 
 pub view Help() {
@@ -28,9 +29,20 @@ pub view Help() {
         <li>"Match them all and let go. It doesn't matter where the upwellings end up."</li>
         <li>"An upwelling that's ringed with rock is anchored, and already in the right place."</li>
       </ul>
-      <h3>"Keys"</h3>
-      <p>"The arrows nudge the upwelling in the white circle, and go farther with Shift."</p>
-      <shortcuts.Sheet commands={keys.listed}/>
+      if game.shows_workshop {
+        <h3>"Making a lake"</h3>
+        <p>
+          "Put the upwellings where they belong, and their cracks become the sketch. "
+          "Your friend gets the anchors in place and the rest scattered. The lake is 920 units across."
+        </p>
+        <h3>"Workshop keys"</h3>
+        <p>"The arrows nudge what's in the white circle by 1 unit, or by 20 with Shift."</p>
+        <shortcuts.Sheet commands={keys.listed_edits}/>
+      } else {
+        <h3>"Keys"</h3>
+        <p>"The arrows nudge the upwelling in the white circle, and go farther with Shift."</p>
+        <shortcuts.Sheet commands={keys.listed}/>
+      }
       <button class="primary" on.click={@is_open = false}>"Back to the lake"</button>
     </dialog.Dialog>
   }

@@ -1,5 +1,8 @@
 import test_tabs { BrowserTab, css }
-import ./browsing { drag, has_upwelling, hold, home_of, is_won, open_lake, start_of }
+import ./browsing {
+  drag, has_upwelling, hold, home_of, is_won, open_draft, open_lake, saved_draft, start_of,
+}
+import ./helpers { anchor, loose, pattern_of, triangle }
 
 with test_tabs
 
@@ -93,4 +96,58 @@ test "a run of nudges is saved to its end, and so is undoing it" {
   for key in ["n", "shift+down", "ctrl+z"] { tab.press(key) }
   tab.reload()
   expect has_upwelling(tab, nudged)
+}
+
+fn press_each(tab: BrowserTab, keys: Str) {
+  for key in keys.words() { tab.press(key) }
+}
+
+test "a draft can be changed in every way by keys alone" {
+  set_time_limit(120s)
+  tab = open_lake(1)
+  tab.press_in("Make a lake", "enter")
+  press_each(tab, "n a shift+up left n a n delete c")
+  cloud = saved_draft(tab).pattern.clouds[0]
+  press_each(tab, "shift+right down")
+  expect saved_draft(tab).pattern
+    == pattern_of([loose(-1, -220), anchor(-180, 100)], clouds: [(cloud.x + 20, cloud.y + 1)])
+
+  // N comes round from the cloud to the first upwelling.
+  press_each(tab, "u n n backspace j")
+  pattern = saved_draft(tab).pattern
+  expect pattern.shows_junctions and pattern.upwellings.count() == 2
+  expect pattern.upwellings.all[0] == anchor(-180, 100)
+}
+
+test "in the workshop, a run of nudges is undone at once, and Escape or Undo ends a drag" {
+  set_time_limit(120s)
+  tab = open_draft(triangle())
+  press_each(tab, "n up up a up up ctrl+z")
+  expect saved_draft(tab).pattern.upwellings.all[0] == loose(0, -202)
+  for key in ["escape", "ctrl+z"] {
+    hold(tab, vec2(180.0, 100.0), vec2(250.0, 0.0))
+    tab.press(key)
+    tab.pointer_up()
+  }
+
+  press_each(tab, "ctrl+z ctrl+z")
+  expect saved_draft(tab).pattern == triangle() and tab.is_disabled("Undo")
+}
+
+test "the help lists the workshop's keys, which don't work there or in the name" {
+  set_time_limit(120s)
+  tab = open_draft(triangle())
+  tab.press("n")
+  tab.click("How to play")
+  expect tab.is_visible("Add a cloud") and not tab.is_visible("Take a hint")
+  tab.press("c")
+  tab.click("Back to the lake")
+  tab.focus("Name")
+  press_each(tab, "j u a n c backspace left delete")
+  expect saved_draft(tab).name == "jua" and saved_draft(tab).pattern == triangle()
+
+  // A press on the lake takes the keys back.
+  drag(tab, vec2(0.0, -200.0), vec2(0.0, -200.0))
+  tab.press("up")
+  expect saved_draft(tab).pattern.upwellings.all[0] == anchor(0, -201)
 }

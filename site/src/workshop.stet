@@ -36,6 +36,9 @@ pub live is_dragging = @drag is not none
 var last_held: Piece? = none
 pub live chosen = @pattern.pieces().first_where(piece => piece == @last_held)
 
+// A run of nudges to one piece is undone as one change.
+var last_nudged: Piece? = none
+
 // A word about a change that the player didn't make here.
 pub var notice = ""
 
@@ -50,6 +53,7 @@ fn catch_up() {
   @seen = @slot.value.pattern
   @drag = none
   @last_held = none
+  @last_nudged = none
   @history.clear()
   @notice = "The draft was changed in another tab, and is now as it was left there."
 }
@@ -133,6 +137,20 @@ pub fn lose_pointer(pointer: Int) {
 
 pub fn cancel_drag() { @drag = none }
 
+pub fn choose_next() {
+  if @is_dragging { return }
+  pieces = @pattern.pieces()
+  @last_held = pieces[((pieces.find_where(piece => piece == @chosen) else -1) + 1) % pieces.size]
+}
+
+pub fn nudge(step: Point) {
+  piece = @chosen else return
+  if @is_dragging { return }
+  after = @pattern.with_move(piece, @pattern.spot_of(piece).point() + step)
+  has_moved = if @last_nudged == piece { save(after) } else { change(after) }
+  if has_moved { @last_nudged = piece }
+}
+
 // Makes one step for Undo, and returns false if nothing changed.
 fn change(wanted: Pattern?) -> ignorable Bool {
   after = wanted else return false
@@ -146,6 +164,7 @@ fn change(wanted: Pattern?) -> ignorable Bool {
 fn save(after: Pattern) -> Bool {
   expected = copy @seen
   @notice = ""
+  @last_nudged = none
   was_written = @slot.change(it => {
     is_current = it.pattern == expected
     if is_current { it.pattern = after }
