@@ -243,13 +243,26 @@ canvas.won { cursor: default }
   color: var(--ash);
 }
 
-.workbench input {
+.workbench :is(input, textarea) {
   flex: 1;
   min-width: 0;
   min-height: 2.75rem;
   border: 1px solid var(--seam);
   background: rgb(255 255 255 / 0.03);
   color: var(--bone);
+}
+
+.link-shown p {
+  margin-bottom: 0.4rem;
+  color: var(--chalk);
+  font-size: 0.875rem;
+}
+
+.link-shown textarea {
+  width: 100%;
+  font-size: 0.8rem;
+  word-break: break-all;
+  resize: none;
 }
 
 .lakes {

@@ -6,12 +6,13 @@ import ./keys
 import ./lake_picker { LakePicker }
 import ./lake_view { LakeView }
 import ./panel { Heading, Story, Tally }
+import ./sending { BrowserCopier, Copier }
 import ./sound { SoundButton }
 import ./speaker { BrowserSpeaker, Speaker }
 import ./toolbar { Toolbar }
 import ./workbench { Workbench }
 
-with Speaker = BrowserSpeaker {}
+with Speaker = BrowserSpeaker {}, Copier = BrowserCopier {}
 
 // Every note has to get past the test of the Sound button.
 claim never uses Speaker.play except [sound.ring]

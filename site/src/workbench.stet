@@ -1,5 +1,6 @@
 // The words and controls beside the draft.
 import icons { Icon }
+import ./sending { Sending }
 import ./workshop
 
 pub view Workbench() {
@@ -28,6 +29,7 @@ pub view Workbench() {
         on.input={workshop.rename(value)}
       />
     </label>
+    <Sending/>
   </section>
 }
 

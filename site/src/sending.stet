@@ -1,0 +1,78 @@
+// The buttons that send the draft or play it.
+import browser
+import icons { Icon }
+import router
+import ./address
+import ./game
+import ./lake_id { LakeId }
+import ./links { code_of }
+import ./workshop
+
+// It's a port, so that a test can refuse to copy.
+pub port Copier {
+  write(text: Str) within forever -> copied | refused
+}
+
+pub data BrowserCopier {}
+
+pub BrowserCopier is Copier {
+  fn write(self, text: Str) -> Copier.write {
+    if await Clipboard.write(text) { :copied } else { :refused }
+  }
+}
+
+data Copying { id: LakeId, link: Text, was_allowed: Bool }
+
+// Only a fair draft has one, and not in the middle of a drag.
+live made: LakeId? = if workshop.verdict is :fair(_) and not workshop.is_dragging {
+  LakeId.made(code_of(workshop.draft))
+} else {
+  none
+}
+
+pub view Sending() {
+  var last_copying: Copying? = none
+
+  action copy_link() {
+    restart if running
+
+    id = @made else return
+    link = "{window.origin}{router.url.cut('?').0}{address.of_lake(id)}"
+    was_allowed = (await Copier.write(link)) is :copied
+    @last_copying = Copying { id, link, was_allowed }
+  }
+
+  fn play() {
+    game.open(@made else return)
+    Window.focus("heading")
+  }
+
+  <div class="tools pairs">
+    <button disabled={workshop.verdict is :unfair(_)} on.click={copy_link()}>
+      <Icon name={icons.link}/>"Copy link"
+    </button>
+    <button class="primary" disabled={workshop.verdict is :unfair(_)} on.click={play()}>
+      <Icon name={icons.play}/>"Play it"
+    </button>
+  </div>
+  <div class="link-shown" role="status">
+    // Once the draft has changed, the link is some other lake's.
+    if @last_copying is some(copying) and copying.id == @made {
+      <p>
+        if copying.was_allowed {
+          "Copied. Send it to a friend."
+        } else {
+          "The browser wouldn't copy it, so copy it from here."
+        }
+      </p>
+      <textarea
+        id="link"
+        readonly
+        aria-label="Link"
+        rows="2"
+        value={copying.link}
+        on.focus={document.element("textarea#link").select()}
+      ></textarea>
+    }
+  </div>
+}
