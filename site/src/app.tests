@@ -17,6 +17,13 @@ test "on a phone, the lake and its buttons fit, and a notice doesn't move them" 
   expect is_won(tab)
 }
 
+test "a hint's notice doesn't move the buttons under the longest wild story" {
+  tab = open_lake(14)
+  tools = tab.bounding_box(css(".tools"))
+  tab.click("Hint")
+  expect tab.is_visible(css(".notice")) and tab.bounding_box(css(".tools")) == tools
+}
+
 test "on a small phone, the Reset button isn't cut off" {
   tab = open_lake(1)
   tab.resize(320, 568)

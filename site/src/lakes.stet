@@ -103,7 +103,7 @@ pub fn entry(number: LakeNumber) -> Entry {
     name: "Wild Lake",
     recipe,
     seed: number,
-    brief: "{instructions(recipe.style)} This lake is the same for everyone, so you can send its address to a friend.",
+    brief: "{instructions(recipe.style)} To share this lake, send its address.",
     lesson: "The lake will have shifted again by tomorrow. There's always another.",
   }
 }
