@@ -32,7 +32,9 @@ pub fn open_draft(pattern: Pattern, name: Str = "") -> BrowserTab {
   tab
 }
 
-pub fn saved_draft(tab: BrowserTab) -> Draft { json.decode<Draft>(tab.stored(:local, "draft") else "") }
+pub fn saved_draft(tab: BrowserTab) -> Draft {
+  json.decode<Draft>(tab.stored(:local, "draft") else "")
+}
 
 pub fn link_to(id: LakeId) -> Text { "/{address.of_lake(id)}" }
 

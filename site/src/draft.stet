@@ -73,6 +73,9 @@ fn is_on_lake(spot: Spot) -> Bool {
 
 // The same pattern, with no trace of the order in which its pieces were added.
 pub fn Pattern.sorted(self) -> Pattern {
+  claim is_permutation(result.upwellings.all, @upwellings.all)
+  claim is_permutation(result.clouds, @clouds) and result.shows_junctions == @shows_junctions
+
   list = @upwellings.all.sorted_by(each => (each.spot.x, each.spot.y))
   clouds = @clouds.sorted_by(cloud => (cloud.x, cloud.y))
   Pattern.of(list, clouds, @shows_junctions) else panic("the limits don't depend on the order")

@@ -35,7 +35,8 @@ pub var shows_workshop = @arrival == :workshop
 pub var has_unread_link = @arrival == :unreadable
 
 // However the player got here, the address can be shared.
-tested claim destination_in_address() == if @shows_workshop { Destination.workshop } else { :lake(@showing) }
+tested claim destination_in_address()
+  == if @shows_workshop { Destination.workshop } else { :lake(@showing) }
 
 // Another tab may save this lake too, so `seen` is what this one last read or wrote.
 live saved = @book.resume(@showing, @lake)
@@ -98,7 +99,9 @@ pub fn toggle_guides() {
 fn destination_in_address() -> Destination { address.destination(router.url, router.query("lake")) }
 
 // Only a logbook that was written by hand can name an unfair lake.
-fn last_played() -> LakeId { if @book.last_lake.can_open() { @book.last_lake } else { :numbered(1) } }
+fn last_played() -> LakeId {
+  if @book.last_lake.can_open() { @book.last_lake } else { :numbered(1) }
+}
 
 task keep_address_true {
   restart on @showing, @shows_workshop

@@ -16,6 +16,13 @@ pub fn LakeId.can_open(self) -> Bool { self is :numbered(_) or @lake() is not no
 
 // Returns none for a code that's damaged, or that holds an unfair lake.
 pub fn LakeId.lake(self) -> Lake? {
+  claim if self is :made(code) and result is some(lake) {
+    fairness.is_fair(lake.yesterday, lake.sketch)
+      and not lake.is_won_by(lake.start)
+      and draft_in(code) is some(draft)
+      and fairness.is_made_from(lake, draft.pattern.sorted())
+  }
+
   match self {
     :numbered(number) => lakes.lake(number)
     :made(code) => if judge(try draft_in(code)?.pattern) is :fair(lake) { lake } else { none }

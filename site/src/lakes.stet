@@ -110,8 +110,8 @@ pub fn entry(number: LakeNumber) -> Entry {
 
 // What to do with each kind of sketch, for someone who has been sent a lake and has never played.
 pub table instructions(style: Style) -> Str {
-  :cracks => "Drag the bright upwellings until a glowing crack lies along each pale stroke."
-  :steam(_) => "Drag the bright upwellings until a glowing crack lies along each pale stroke. Do as you like under the steam."
+  :cracks    => "Drag the bright upwellings until a glowing crack lies along each pale stroke."
+  :steam(_)  => "Drag the bright upwellings until a glowing crack lies along each pale stroke. Do as you like under the steam."
   :junctions => "Drag the bright upwellings until three glowing cracks meet inside each pale ring."
 }
 

@@ -62,6 +62,10 @@ pub LogbookV1 is Json
 
 // A number that's no lake's gets an id that isn't intact, and so is still found to be damage.
 fn by_id<T: Copy + Owned>(entries: Map<Int, T>) -> Map<LakeId, T> {
+  claim every number: LakeNumber {
+    identical(result.get(:numbered(number)), entries.get(number))
+  }
+
   var converted = Map<LakeId, T>()
   for number, entry in entries {
     id: LakeId = if LakeNumber.of(number) is some(known) { :numbered(known) } else { :made("") }
@@ -196,13 +200,32 @@ pub fn Logbook.played_wild_lakes(self) -> List<LakeNumber> {
 
 // Their codes. Those without a mark come first, and each group is in order of name.
 pub fn Logbook.played_made_lakes(self) -> List<Text> {
-  var rows = List<(Bool, Text, Text)>()
-  for id in Set.of(@attempts.keys() + @marks.keys()) {
-    :made(code) = id else continue
-    rows.push((@mark(id) != :unmatched, alphabetical(id.story().name), code))
+  claim every code: Text {
+    result.has(code) == (@attempts.has(:made(code)) or @marks.has(:made(code)))
   }
 
+  claim every i in 1..result.size {
+    (a, b) = (LakeId.made(result[i - 1]), LakeId.made(result[i]))
+    if (@mark(a) == :unmatched) == (@mark(b) == :unmatched) {
+      alphabetical(a.story().name) <= alphabetical(b.story().name)
+    } else {
+      @mark(a) == :unmatched
+    }
+  }
+
+  rows = @made_codes().map(code => {
+    id = LakeId.made(code)
+    (@mark(id) != :unmatched, alphabetical(id.story().name), code)
+  })
+
   rows.sorted().map(row => row.2)
+}
+
+fn Logbook.made_codes(self) -> List<Text> {
+  claim every code: Text { result.has(code) == @has_played(:made(code)) }
+
+  ids = @attempts.keys() + @marks.keys().filter(id => not @attempts.has(id))
+  ids.filter_map(id => if id is :made(code) { some(code) } else { none })
 }
 
 // A name without its case or accents, so that "Åsa" comes between "Amber" and "ash".

@@ -100,6 +100,11 @@ pub fn has_clue(spot: Spot, upwellings: Upwellings, sketch: Sketch) -> Bool {
 // Adds loose upwellings to `given` until there are `count`, each at least `gap` from the rest.
 // Returns none if it runs out of room.
 pub fn scatter(given: [Upwelling], count: Int, gap: Int, edit rng: Rng) -> Upwellings? {
+  claim if result is some(scattered) {
+    (every each in given { scattered.all.has(each) })
+      and (every each in scattered.all { not each.is_anchored or given.has(each) })
+  }
+
   var placed: List<Upwelling> = given
   for _ in 0..30 * count {
     if placed.size == count { return Upwellings.of(placed) }

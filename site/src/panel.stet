@@ -4,8 +4,12 @@ import ./workshop
 
 pub view Heading() {
   <hgroup id="heading" class="heading" tabindex="-1">
-    <p>{if game.shows_workshop { "Workshop" } else { game.story.label }}</p>
-    <h2 dir="auto">{if game.shows_workshop { workshop.draft.title() } else { game.story.name }}</h2>
+    <p>
+      {if game.shows_workshop { "Workshop" } else { game.story.label }}
+    </p>
+    <h2 dir="auto">
+      {if game.shows_workshop { workshop.draft.title() } else { game.story.name }}
+    </h2>
   </hgroup>
 }
 

@@ -16,8 +16,9 @@ pub fn paint(pen: Pen, reasons: [Reason]) {
   for i, reason in reasons {
     for flaw in reason.flaws {
       places: List<Point> = match flaw {
-        :short_crack(line) | :short_stroke(line) | :close_rings(line) | :close_upwellings(line) =>
-          [mark_line(pen, line, i)]
+        :short_crack(line) | :short_stroke(line) | :close_rings(line) | :close_upwellings(line) => [
+          mark_line(pen, line, i),
+        ]
         :no_clue(plate) => [mark_plate(pen, plate, i)]
         :nothing_loose(spots) | :no_start(spots) => spots.map(spot => mark_spot(pen, spot, i))
       }
