@@ -1,7 +1,10 @@
 // What the workshop says about a draft, and where it marks the lake.
 import test_tabs { BrowserTab, css }
 import vectors { vec2 }
-import ./browsing { color_at, drag, open_address, open_draft, saved_draft, wait_for_paint }
+import ./browsing {
+  color_at, drag, is_chalk, is_molten, open_address, open_lake, open_draft, saved_draft,
+  wait_for_paint,
+}
 import ./geometry { Point }
 import ./helpers { anchor, loose, loose_at, pattern_of, triangle }
 
@@ -63,4 +66,19 @@ test "upwellings that are too close are marked, and so are anchors and bare plat
   expect verdict(tab) == "This draft is unfair, for 2 reasons."
   expect complaints(tab) == ["Some plates have no clue", "Nothing is loose"]
   expect is_marked(tab, vec2(-200.0, 200.0)) and is_marked(tab, vec2(300.0, 200.0))
+}
+
+test "the draft shows its cracks, sketch and chosen cloud, even over a lake that's won" {
+  set_time_limit(120s)
+  tab = open_lake(1)
+  tab.press("h")
+  tab.click("Make a lake")
+  tab.click("Add cloud")
+  drag(tab, saved_draft(tab).pattern.clouds[0].point(), vec2(0.0, 250.0))
+  wait_for_paint()
+  expect is_chalk(color_at(tab, vec2(0.0, 60.0))) and is_molten(color_at(tab, vec2(0.0, 250.0)))
+  expect color_at(tab, vec2(125.0, 250.0)).g > 150
+  tab.press("n")
+  wait_for_paint()
+  expect color_at(tab, vec2(125.0, 250.0)).g < 100
 }
