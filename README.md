@@ -23,7 +23,7 @@ It's written in Stet, whose pages are experimental. It has only been tried in Ch
 - **Played lakes** lists each made or wild lake in which you've made a move or earned a mark, even if the move was taken back or its layout was dropped. Under each heading, those without a mark come first. Wild lakes go by number, and made ones by name, whatever its case and accents.
 - A made lake plays by all the rules of a numbered one. Its story, like a wild lake's, says what to do with its kind of sketch.
 - Each lake keeps its own Undo until the page is reloaded or closed. Play again can't be undone. The button of the lake that's showing changes nothing.
-- If some saved progress can't be read, only that is dropped: one lake's layout, one mark, or the number of the last lake. A lake whose layout is dropped starts afresh, owes no hint and keeps its mark. A notice beside the story says so until your next move, even after a reload, and the damaged text stays in the browser, under `logbook.unread`.
+- If some saved progress can't be read, only that is dropped: one lake's layout, one mark, or which lake was the last. A lake whose layout is dropped starts afresh, owes no hint and keeps its mark. A notice beside the story says so until your next move, even after a reload, and the damaged text stays in the browser, under `logbook.unread`.
 - A layout that can be read but doesn't fit its lake is dropped in the same way, when that lake is next shown.
 - Tabs that show the same lake follow each other's moves. A move in one tab clears that lake's Undo in the rest, whether or not they're showing it. If the browser had frozen a tab meanwhile, your first move there is dropped while it catches up, and it says so.
 
@@ -31,9 +31,11 @@ It's written in Stet, whose pages are experimental. It has only been tried in Ch
 
 - **Make a lake** opens the workshop, at `/?workshop`. There's one draft, which the browser keeps and all its tabs share. Nothing there wins, earns a mark or counts as the last lake played.
 - A draft has 2 to 12 upwellings, anchored or loose, which keep to the same limits as in play. Its sketch shows the cracks, under up to three clouds that are centered on the lake, or only the junctions. Choosing junctions removes the clouds.
+- Drag an upwelling, its plate or a cloud. By keyboard, N chooses one, and the arrows move it by 1 unit, or by 20 with Shift. The ? button lists the other keys.
 - Its name has up to 30 characters, counted as Unicode code points, and is kept letter for letter. Control characters are left out, and a blank name is "Unnamed Lake".
 - **Undo** takes back each change to the pattern, and **New draft** too, until the page is reloaded or another tab changes the pattern. It leaves the name alone, apart from bringing back one that New draft cleared.
 - A draft is fair if no crack or stroke is under 60 units, rings are at least 60 apart and upwellings 160, every plate has a clue on its edge, one upwelling or more is loose, and the page finds a start that doesn't already win. Each reason that it isn't has a number, which marks its place on the lake. Only a fair draft can be sent or played.
+- A crack's length is worked out from ends that are rounded inward by under 0.03 units, so one of exactly 60 may be called too short. Four cracks that meet exactly are one junction, with no short crack between them.
 - A made lake's address holds its name, upwellings, anchors and sketch, and nothing else. So the order in which they were added doesn't change it, and lakes that differ in any of them keep their progress apart. It doesn't show the answer, but isn't a secret from someone who decodes it.
 - If the saved draft can't be read, the workshop starts a new one and says so. The next change keeps the damaged text under `draft.unread`.
 
@@ -60,7 +62,22 @@ The lake is 920 units across. A proof says nothing about a call that panics, or 
 
 **A lake's number always leads to the same lake,** since shared addresses and saved progress hold nothing else about it.
 - Only tested: all 999 are pinned by fingerprints in lakes.tests, and two wild ones are checked in a browser too. A change to a seed, a recipe or the maker that moves a lake fails there.
-- Only tested, after each event of every page test: the address names the lake that's showing.
+- Only tested, after each event of every page test: the address names the lake that's showing, or the workshop.
+
+**Any made lake that opens is fair, and doesn't start won.**
+- Checked each time that a code is made into a lake, and proved never to be skipped: it meets each rule of fairness, its answer wins and its start doesn't.
+- Proved: that lake has the upwellings and sketch that were read from its code, and starts with just their anchors, in their places.
+- Proved: the workshop's judge calls a draft unfair only if it breaks one of those rules, or if no start was found. A draft always keeps to its limits on upwellings and clouds.
+- Only tested: whether a clue is on a plate's edge, which is compared with the plates' outlines, and that a start is found, which it was for every generated draft. So are the words and marks for each reason, and that the page opens and sends no other kind of lake.
+
+**A link opens exactly the lake that was made, or says that it can't.**
+- Checked on every read, and proved never to be skipped: the lake that's read from a code has that very code, so no two codes are read as the same draft.
+- Only tested: that a draft's code reads back as that draft, and that one that's cut short or has any one character changed is refused. The longest address has 275 characters after the site's name.
+- Only tested: two codes and their starts are pinned in links.tests, and one is checked in a browser too. A change to the format or the scattering fails there.
+
+**Making or playing one lake never changes your progress on another.**
+- Proved: saving a move changes no other lake's layout or mark, whether it's numbered or made, and converting an earlier version's list of layouts or marks keeps each numbered lake's entry.
+- Only tested: that the workshop saves nothing but the draft, and that a tab never saves or undoes over a pattern that it hasn't seen.
 
 **Only a win earns a mark, and playing never lowers one.**
 - Proved: the logbook judges each attempt itself. A match marks that lake, as unaided only if no hint counts against it or it already was. Nothing else changes a mark once it's been read, and no move makes the logbook forget a saved hint before a win.
@@ -68,7 +85,7 @@ The lake is 920 units across. A proof says nothing about a call that panics, or 
 
 **A lake is as you left it.**
 - Proved: the logbook gives a lake back as it was saved, if that fits. To fit, it needs the right number of upwellings and all of its starting anchors, with any other anchor in one of yesterday's places. One that doesn't fit is never resumed.
-- Only tested: that each move is saved, that a tab shows what the logbook has and never saves over moves that it hasn't seen, and that progress from the first version still loads. The browser has no lock on its storage, so of two saves within a few milliseconds, one may be lost.
+- Only tested: that each move is saved, that a tab shows what the logbook has and never saves over moves that it hasn't seen, and that progress from the first version still loads. An earlier version of the page takes today's logbook for a damaged one, and keeps only its numbered lakes. The browser has no lock on its storage, so of two saves within a few milliseconds, one may be lost.
 
 **Undo only leads to a layout that you had on this lake, and never over another tab's move.**
 - Only tested, against a plain model over random play on three lakes. A tab knows of another's move by what's saved, so one that was frozen keeps its Undo if the lake was put back exactly as it had been.
@@ -79,13 +96,13 @@ The lake is 920 units across. A proof says nothing about a call that panics, or 
 - Only tested: finding the entries, with generated JSON in place of each and a slip at each character, and in a text that's cut short. So are the notice, the copy of the text, and that a hint's anchor counts as a hint whatever else was saved.
 - Damage that leaves a sound entry, such as a mark whose 46 has become 45, can't be told from what the game saves. A field that this version doesn't know counts as damage, and only that field is dropped.
 
-**Every wild lake that you've played can be found again.**
-- Proved: the list holds just the wild lakes that the logbook has an entry for, once each and in that order. No change to the logbook takes a lake off it, and a damaged entry that was found with its number still counts.
-- Only tested: that the page shows that list, by keyboard and at 320 pixels too, and that a look or a tap saves no entry. How fast it opens was measured by hand, at under 0.1 s with all 987.
+**Every made or wild lake that you've played can be found again.**
+- Proved: the list holds just the wild lakes that the logbook has an entry for, once each and in that order. The same goes for the made lakes, though that each is there only once, and how case and accents are set aside, are only tested. No change to the logbook takes a lake off it, and a damaged entry that was found with its number or code still counts.
+- Only tested: that the page shows that list, by keyboard and at 320 pixels too, and that a look or a tap saves no entry. How fast it opens was measured by hand, at under 0.1 s with all 987 wild lakes, and under 0.4 s with 500 made ones.
 
 **Hints finish a lake.**
 - Proved: a hint that's given anchors one loose upwelling in one of yesterday's places, and moves no other.
-- Only tested: that there's always one to give, and that the last one wins.
+- Only tested: that there's always one to give, and that the last one wins, on numbered lakes and on hundreds of generated made ones.
 
 **Sound off means silence.**
 - Checked by the compiler: only one function asks the speaker for a note.
@@ -102,9 +119,11 @@ It's all in site/src.
 |-|-|
 | geometry, upwellings, border, crust | Divide the lake into plates |
 | sketch, maker, lakes | Make the puzzles, and judge a match |
+| draft, fairness, reasons, links | Hold a player's draft, judge it, and write it as a code |
+| lake_id, address | Name a numbered or made lake, and read an address |
 | sliding, hints, guides, logbook, salvage | Hold the other rules |
-| game | Holds the state, and the moves that change it |
-| app, lake_view, panel, toolbar, lake_picker, help, keys, sound, speaker | Are the page and its controls |
+| game, workshop | Hold the state, and the moves that change it |
+| app, lake_view, panel, toolbar, lake_picker, workbench, sending, help, keys, sound, speaker | Are the page and its controls |
 | paint/ | Paints the canvas |
 
-The page uses Stet's look, icons, dialog, tooltips, shortcuts, extra/undo and extra/perlin. It leaves out extra/gestures, which pans and zooms a whole picture, since here a drag moves one piece. It leaves out menus and extra/data_table for the played lakes, which are a grid of the same round buttons as the named ones, with no columns to sort. It leaves out toasts, since a notice belongs beside the lake's story until the next move.
+The page uses Stet's look, icons, dialog, tooltips, shortcuts, extra/undo and extra/perlin. It leaves out extra/gestures, which pans and zooms a whole picture, since here a drag moves one piece. It leaves out menus and extra/data_table for the played lakes, which are buttons in a fixed order, with no columns to sort. It leaves out toasts, since a notice belongs beside the lake's story until the next move.
