@@ -20,7 +20,9 @@ It's written in Stet, whose pages are experimental. It has only been tried in Ch
 - By keyboard, N chooses an upwelling and the arrows move it, farther with Shift. The ? button lists the other keys.
 - An address that names no lake opens the one that you last played, and then names it. If it was meant to name one, as `/?lake=1000` or a made lake's damaged address was, a notice beside the story says that the link couldn't be read, until you move or go elsewhere.
 - The browser remembers how you left each lake, and your best result there. A hint counts until the lake is won, even if you undo it or go on in another tab. Winning without hints after Play again earns the full mark.
-- **Played lakes** lists each made or wild lake in which you've made a move or earned a mark, even if the move was taken back or its layout was dropped. Under each heading, those without a mark come first. Wild lakes go by number, and made ones by name, whatever its case and accents.
+- **Played lakes** lists each made or wild lake in which you've made a move or earned a mark, even if the move was taken back or its layout was dropped. Under each heading, those without a mark come first. Wild lakes go by number, and made ones by name, whatever its case and accents. Under a made lake's name are its number of upwellings and its kind of sketch.
+- **Remove** takes a made lake off that list, in every tab, once you've confirmed it. The lake goes back to its start with nothing to undo, and goes on showing if it was. Its link and Play it still open it, and only a move there lists it again.
+- A removed lake keeps its mark, and a hint that was taken there still counts until it's won, as after Reset. If it was the last lake played, the one that's showing takes its place.
 - A made lake plays by all the rules of a numbered one. Its story, like a wild lake's, says what to do with its kind of sketch.
 - Each lake keeps its own Undo until the page is reloaded or closed. Play again can't be undone. The button of the lake that's showing changes nothing.
 - If some saved progress can't be read, only that is dropped: one lake's layout, one mark, or which lake was the last. A lake whose layout is dropped starts afresh, owes no hint and keeps its mark. A notice beside the story says so until your next move, even after a reload, and the damaged text stays in the browser, under `logbook.unread`.
@@ -35,6 +37,7 @@ It's written in Stet, whose pages are experimental. It has only been tried in Ch
 - Its name has up to 30 characters, counted as Unicode code points, and is kept letter for letter. Control characters are left out, and a blank name is "Unnamed Lake".
 - **Undo** takes back each change to the pattern, and **New draft** too, until the page is reloaded or another tab changes the pattern. It leaves the name alone, apart from bringing back one that New draft cleared.
 - A draft is fair if no crack or stroke is under 60 units, rings are at least 60 apart and upwellings 160, every plate has a clue on its edge, one upwelling or more is loose, and the page finds a start that doesn't already win. Each reason that it isn't has a number, which marks its place on the lake. Only a fair draft can be sent or played.
+- On a tall screen, the first reason is right under the lake, and any others are below the pattern's buttons, which stay where they are as reasons come and go.
 - A crack's length is worked out from ends that are rounded inward by under 0.03 units, so one of exactly 60 may be called too short. Four cracks that meet exactly are one junction, with no short crack between them.
 - A made lake's address holds its name, upwellings, anchors and sketch, and nothing else. So the order in which they were added doesn't change it, and lakes that differ in any of them keep their progress apart. It doesn't show the answer, but isn't a secret from someone who decodes it.
 - If the saved draft can't be read, the workshop starts a new one and says so. The next change keeps the damaged text under `draft.unread`.
