@@ -385,8 +385,11 @@ canvas.won { cursor: default }
   justify-content: space-between;
 }
 
+/* The name has a line to itself, and the mark wraps under the summary if there's no room beside it. */
 .played .made button {
+  flex-wrap: wrap;
   justify-content: space-between;
+  gap: 0 0.75rem;
   width: 100%;
   height: auto;
   min-height: 2.5rem;
@@ -395,13 +398,15 @@ canvas.won { cursor: default }
 }
 
 .played bdi {
+  flex-basis: 100%;
   white-space: pre-wrap;
   overflow-wrap: anywhere;
 }
 
-.played small {
-  flex: none;
+.played :is(span, small) {
   color: inherit;
+  font-size: 0.8rem;
+  font-weight: 400;
 }
 
 .played li { margin: 0 }

@@ -30,13 +30,24 @@ pub fn LakeId.lake(self) -> Lake? {
 }
 
 // The words that go with a lake. `label` goes above its name.
-pub data Story { label: Text, name: Text, style: Style, brief: Text, lesson: Text }
+pub data Story { label: Text, name: Text, plates: Int, style: Style, brief: Text, lesson: Text }
+
+// What tells apart two lakes that have the same name.
+pub fn Story.summary(self) -> Text {
+  kind = match @style {
+    :cracks => "cracks"
+    :steam(_) => "steam"
+    :junctions => "junctions"
+  }
+
+  "{@plates} upwellings, {kind}"
+}
 
 pub fn LakeId.story(self) -> Story {
   match self {
     :numbered(number) => {
       Entry { name, recipe, brief, lesson, .. } = lakes.entry(number)
-      Story { label: "Lake {number}", name, style: recipe.style, brief, lesson }
+      Story { label: "Lake {number}", name, plates: recipe.plates, style: recipe.style, brief, lesson }
     }
     :made(code) => {
       draft = draft_in(code) else panic("only an intact code gets this far")
@@ -44,6 +55,7 @@ pub fn LakeId.story(self) -> Story {
       Story {
         label: "Made lake",
         name: draft.title(),
+        plates: draft.pattern.upwellings.count(),
         style,
         brief: "{lakes.instructions(style)} Someone made this one by hand.",
         lesson: "That's the sketch that its maker drew. Now make one of your own, and send it back.",

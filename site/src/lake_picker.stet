@@ -77,18 +77,20 @@ view PlayedLakes() {
 
 view MadeLakeRow(id: LakeId, on.open) {
   live mark = game.book.mark(id)
-  live name = id.story().name
+  live story = id.story()
 
   <button
     class="mark-{@mark.name}"
-    aria-label="{@name}, {@mark.label}"
+    aria-label="{@story.name}, {@mark.label}"
+    aria-description={@story.summary()}
     aria-current={is_current(id)}
     on.click={
       game.open(id)
       on.open()
     }
   >
-    <bdi>{@name}</bdi>
+    <bdi>{@story.name}</bdi>
+    <span>{@story.summary()}</span>
     <small>{@mark.label}</small>
   </button>
 }

@@ -143,6 +143,34 @@ test "Played lakes lists the made lakes by name and mark, and leads back to each
   expect tab.address() == link_to(basalt) and has_upwelling(tab, vec2(-300.0, -20.0))
 }
 
+test "each row says under its name how many upwellings the lake has, and its kind of sketch" {
+  set_time_limit(120s)
+  tab = open_lake(1)
+  for (name, pattern) in [
+    ("A", triangle()),
+    ("B", triangle().with_junctions(true)),
+    ("C", triangle(clouds: [(0, 250)])),
+    ("D", fullest()),
+  ] {
+    tab.visit(link_to(made(name, pattern: pattern)))
+    tab.press("h")
+  }
+
+  tab.click("Played lakes")
+  expect tab.texts(css(".made span")) == [
+    "3 upwellings, cracks",
+    "3 upwellings, junctions",
+    "3 upwellings, steam",
+    "12 upwellings, steam",
+  ]
+
+  expect tab.attribute("D, not matched yet", "aria-description") == "12 upwellings, steam"
+  names = tab.bounding_boxes(css(".made bdi"))
+  for i, summary in tab.bounding_boxes(css(".made span")) {
+    expect summary.x == names[i].x and summary.y >= names[i].y + names[i].height
+  }
+}
+
 test "the longest name fits a small phone, over the lake and in the list" {
   set_time_limit(120s)
   tab = open_lake(13)
