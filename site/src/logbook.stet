@@ -24,6 +24,9 @@ pub Attempt is Json
 // `has_lost_progress` is true from when something couldn't be read until the next move.
 pub type Logbook {
   pub readonly last_lake: LakeId = :numbered(1),
+  // The lakes that were taken off the list, and whether a hint still counts against each. They're
+  // saved ahead of the marks, so that a text that's cut short can't put one back by its mark.
+  removed: Map<LakeId, Bool> = Map(),
   attempts: Map<LakeId, Attempt> = Map(),
   marks: Map<LakeId, Mark> = Map(),
   pub readonly has_lost_progress: Bool = false,
@@ -31,9 +34,16 @@ pub type Logbook {
   // Playing again never costs a mark, and nothing but `write` earns one.
   claim every method { keeps_marks(old self, self) }
   claim every method except [write] { identical(@marks, old @marks) }
-  // A lake that's been played is never forgotten.
-  claim every method {
+  // A lake that's been played is never forgotten, unless the player removes it.
+  claim every method except [remove] {
     every id: LakeId { not (old self).has_played(id) or @has_played(id) }
+  }
+  // Only removing takes a lake off the list, and only a move puts one on it.
+  claim every method except [remove] {
+    every id: LakeId { not (old self).is_listed(id) or @is_listed(id) }
+  }
+  claim every method except [write] {
+    every id: LakeId { (old self).is_listed(id) or not @is_listed(id) }
   }
 
 pub Logbook is Json {
@@ -89,6 +99,7 @@ pub fn Logbook.new() -> Logbook {
 pub fn Logbook.read(text: Str) -> Logbook {
   Logbook.if_sound(text) else Logbook.salvaged(
     salvage.last_lake(text),
+    salvage.entries<Bool>(text, "removed"),
     salvage.entries<Attempt>(text, "attempts"),
     salvage.entries<Mark>(text, "marks"),
   )
@@ -97,7 +108,7 @@ pub fn Logbook.read(text: Str) -> Logbook {
 // It's strict, since a misspelled "marks" would otherwise read as a logbook that has none.
 pub fn Logbook.if_sound(text: Str) -> Logbook? {
   book = json.decode_strict<Logbook>(text) catch _ { return none }
-  ids = [book.last_lake] + book.attempts.keys() + book.marks.keys()
+  ids = [book.last_lake] + book.removed.keys() + book.attempts.keys() + book.marks.keys()
   if ids.all(id => id.is_intact()) { book } else { none }
 }
 
@@ -105,6 +116,7 @@ pub fn Logbook.if_sound(text: Str) -> Logbook? {
 // the layout that fits.
 fn Logbook.salvaged(
   last_lake: LakeId?,
+  removals: [Saved<Bool>],
   attempts: [Saved<Attempt>],
   marks: [Saved<Mark>],
 ) -> Logbook {
@@ -132,7 +144,14 @@ fn Logbook.salvaged(
   claim every saved in attempts { result.has_played(saved.id) }
   claim every saved in marks { result.has_played(saved.id) }
 
+  // Each removal that was read is kept, and there are no others.
+  claim every saved in removals { saved.value is none or result.is_removed(saved.id) }
+  claim every id, owes_hint in result.removed {
+    any saved in removals { saved.id == id and saved.value == owes_hint }
+  }
+
   var book = Logbook { last_lake: last_lake else :numbered(1), has_lost_progress: true }
+  for saved in removals { book.removed[saved.id] = saved.value else continue }
   for saved in attempts {
     attempt = saved.value else continue
     if not book.attempts.has(saved.id)
@@ -163,6 +182,10 @@ fn Logbook.salvaged(
 pub fn Logbook.mark(self, id: LakeId) -> Mark { @marks.get(id) else :unmatched }
 
 fn Logbook.has_played(self, id: LakeId) -> Bool { @attempts.has(id) or @marks.has(id) }
+
+pub fn Logbook.is_removed(self, id: LakeId) -> Bool { @removed.has(id) }
+
+fn Logbook.is_listed(self, id: LakeId) -> Bool { @has_played(id) and not @is_removed(id) }
 
 // Those without a mark come first, and each group is in order of number.
 pub fn Logbook.played_wild_lakes(self) -> List<LakeNumber> {
@@ -201,7 +224,8 @@ pub fn Logbook.played_wild_lakes(self) -> List<LakeNumber> {
 // Their codes. Those without a mark come first, and each group is in order of name.
 pub fn Logbook.played_made_lakes(self) -> List<Text> {
   claim every code: Text {
-    result.has(code) == (@attempts.has(:made(code)) or @marks.has(:made(code)))
+    result.has(code)
+      == ((@attempts.has(:made(code)) or @marks.has(:made(code))) and not @removed.has(:made(code)))
   }
 
   claim every i in 1..result.size {
@@ -222,10 +246,10 @@ pub fn Logbook.played_made_lakes(self) -> List<Text> {
 }
 
 fn Logbook.made_codes(self) -> List<Text> {
-  claim every code: Text { result.has(code) == @has_played(:made(code)) }
+  claim every code: Text { result.has(code) == @is_listed(:made(code)) }
 
   ids = @attempts.keys() + @marks.keys().filter(id => not @attempts.has(id))
-  ids.filter_map(id => if id is :made(code) { some(code) } else { none })
+  ids.filter_map(id => if id is :made(code) and not @is_removed(id) { some(code) } else { none })
 }
 
 // A name without its case or accents, so that "Åsa" comes between "Amber" and "ash".
@@ -263,7 +287,12 @@ pub fn Logbook.write(edit self, id: LakeId, lake: Lake, attempt: Attempt) {
 
   claim @last_lake == id and not @has_lost_progress
   claim @attempts.get(id) == Attempt { ..attempt, was_helped: is_helped }
+  claim @is_listed(id)
   claim every other: LakeId { other == id or @mark(other) == (old self).mark(other) }
+  claim every other: LakeId {
+    other == id or @removed.get(other) == (old @removed).get(other)
+  }
+
   claim every other: LakeId {
     other == id or @attempts.get(other) == (old @attempts).get(other)
   }
@@ -271,15 +300,41 @@ pub fn Logbook.write(edit self, id: LakeId, lake: Lake, attempt: Attempt) {
   was_helped = attempt.was_helped or @owes_hint(id, lake)
   @last_lake = id
   @has_lost_progress = false
+  _ = @removed.swap_remove(id)
   @attempts[id] = Attempt { ..attempt, was_helped }
   earned: Mark = if was_helped { :helped } else { :unaided }
   if lake.is_won_by(attempt.upwellings) and Int(earned) > Int(@mark(id)) { @marks[id] = earned }
 }
 
+// Takes a made lake off the list, and back to its start. As after Reset, it keeps its mark, and a
+// hint still counts against it.
+pub fn Logbook.remove(edit self, code: Str) {
+  spec gone = LakeId.made(code)
+  claim not @is_listed(gone)
+  claim if gone.lake() is some(lake) {
+    @resume(gone, lake).upwellings == lake.start
+      and @owes_hint(gone, lake)
+        == ((old self).owes_hint(gone, lake) and not (old self).has_misfit(gone, lake))
+  }
+
+  claim every other: LakeId {
+    other == gone
+      or (@attempts.get(other) == (old @attempts).get(other)
+        and @removed.get(other) == (old @removed).get(other))
+  }
+
+  claim @last_lake == old @last_lake and @has_lost_progress == old @has_lost_progress
+
+  id = LakeId.made(code)
+  is_hint_owed = id.lake() is some(lake) and @owes_hint(id, lake) and not @has_misfit(id, lake)
+  @removed[id] = is_hint_owed
+  _ = @attempts.swap_remove(id)
+}
+
 // A hint counts until the lake is won, even if it was taken in another tab. Its anchor gives it
 // away even if damage has cleared `was_helped`.
 fn Logbook.owes_hint(self, id: LakeId, lake: Lake) -> Bool {
-  saved = @attempts.get(id) else return false
+  saved = @attempts.get(id) else return @removed.get(id) == true
   has_hint_anchor =
     saved.upwellings.all.any(each => each.is_anchored and not lake.start.all.has(each))
   (saved.was_helped or has_hint_anchor) and not lake.is_won_by(saved.upwellings)

@@ -1,5 +1,6 @@
 import json
-import ./helpers { lake_of, loose, loose_at, made }
+import ./geometry { Spot }
+import ./helpers { code_for, lake_of, loose, loose_at, made, triangle }
 import ./upwellings { Upwelling }
 
 test "a lake keeps its best mark" {
@@ -236,5 +237,98 @@ test "made lakes keep their entries in a logbook that's cut short, or whose vers
   expect lost == 0
   for version in [`"stet_version":1,`, `"stet_version":3,`, ""] {
     expect lost_count(whole, Logbook.read(text.replace(`"stet_version":2,`, version))) == 0
+  }
+}
+
+fn listed_names(book: Logbook) -> List<Text> {
+  book.played_made_lakes().map(code => LakeId.made(code).story().name)
+}
+
+type Deed = move | hint | win | look | remove | reload | damage
+type Which = Int where 0 <= it <= 2
+
+// What a player would expect of one lake.
+data Expected {
+  upwellings: Upwellings,
+  is_listed: Bool = false,
+  has_hint: Bool = false,
+  mark: Mark = :unmatched,
+}
+
+test "playing and removing three lakes goes as a plain model says" (deeds: List<(Deed, Which)>) {
+  (names, lake) = (["Ash", "Basalt", "Cinder"], lake_of(made("")))
+  astray = triangle().with_move(:upwelling(1), Spot { x: -300, y: 0 }.point()).upwellings
+  var book = Logbook(), model = List.filled(3, Expected { upwellings: lake.start })
+  for (deed, which) in deeds {
+    id = made(names[which])
+    edit it = model[which]
+    match deed {
+      :move | :hint => {
+        book.write(id, lake, Attempt { upwellings: astray, was_helped: deed == :hint })
+        it = Expected { ..it, upwellings: astray, is_listed: true }
+        if deed == :hint { it.has_hint = true }
+      }
+      :win => {
+        book.write(id, lake, Attempt { upwellings: lake.yesterday })
+        mark: Mark = if it.has_hint and it.mark != :unaided { :helped } else { :unaided }
+        it = Expected { upwellings: lake.yesterday, is_listed: true, mark }
+      }
+      :look => book.visit(id)
+      :remove => {
+        book.remove(code_for(names[which]))
+        it = Expected { ..it, upwellings: lake.start, is_listed: false }
+      }
+      :reload => book = Logbook.if_sound(json.encode(book)) else panic("it was just saved")
+      :damage => book = Logbook.read(json.encode(book) + "x")
+    }
+
+    for i, name in names {
+      expect listed_names(book).has(name) == model[i].is_listed
+      expect book.mark(made(name)) == model[i].mark
+      expect book.resume(made(name), lake).upwellings == model[i].upwellings
+    }
+  }
+}
+
+test "a lake that's listed only by a damaged entry, or that can't be opened, can be removed" {
+  (ash, stub) = (code_for("Ash"), code_for("Stub", pattern: triangle(clouds: [(0, 290)])))
+  var book = Logbook.read(
+    json.fill(`{"stet_version":2,"attempts":[[?,null]],"marks":[[?,"helped"]]}`, ash, stub)
+  )
+
+  expect listed_names(book) == ["Ash", "Stub"]
+  for code in [ash, stub] { book.remove(code) }
+  expect listed_names(book) == [] and book.has_lost_progress
+}
+
+// Ash and Basalt have been won, and then Ash was removed.
+fn text_with_removal() -> Text {
+  var book = Logbook()
+  lake = lake_of(made(""))
+  for name in ["Ash", "Basalt"] {
+    book.write(made(name), lake, Attempt { upwellings: lake.yesterday })
+  }
+
+  book.remove(code_for("Ash"))
+  json.encode(book)
+}
+
+test "a slip lists a removed lake only if it's in that removal, and never takes one off the list" {
+  set_time_limit(120s)
+  text = text_with_removal()
+  from = text.find_bytes(`"removed"`) else panic("it has no removals")
+  to = text.find_bytes(`"attempts"`) else panic("it has no layouts")
+  for at in 0..text.size {
+    for slip in ["", "\"", "]", "x"] {
+      book = Logbook.read(text[..at] + slip + text[at + 1..])
+      expect listed_names(book).has("Basalt")
+      if from <= at < to {
+        expect book.mark(made("Ash")) == :unaided
+      } else {
+        expect not listed_names(book).has("Ash")
+      }
+    }
+
+    expect not listed_names(Logbook.read(text[..at])).has("Ash")
   }
 }

@@ -3,7 +3,7 @@ import json { Json }
 import ./lake_id { LakeId }
 import ./lakes { LakeNumber }
 
-const field_names = [`"last_lake"`, `"attempts"`, `"marks"`]
+const field_names = [`"last_lake"`, `"removed"`, `"attempts"`, `"marks"`]
 const digits_and_blanks = ascii_set("0123456789 \t\r\n")
 
 // A saved `[id, value]`. Its value is none if only the id can be read.
