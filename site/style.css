@@ -317,7 +317,10 @@ canvas.won { cursor: default }
   box-shadow: 0 0 0 2px var(--night), 0 0 0 4px var(--bone);
 }
 
-.help, .played {
+/* A question's title may hold a long name. */
+dialog h2 { overflow-wrap: anywhere }
+
+dialog {
   max-width: min(34rem, 100vw - 2rem);
   border: 1px solid var(--seam);
   background: #17100f;
@@ -385,8 +388,21 @@ canvas.won { cursor: default }
   justify-content: space-between;
 }
 
+.played .made li {
+  display: grid;
+  grid-template-columns: minmax(0, 1fr) auto;
+  align-items: center;
+  gap: 0.5rem;
+}
+
+.played .remove {
+  height: 2.75rem;
+  padding-inline: 0.6rem;
+  font-size: 0.8rem;
+}
+
 /* The name has a line to itself, and the mark wraps under the summary if there's no room beside it. */
-.played .made button {
+.played .made button:not(.remove) {
   flex-wrap: wrap;
   justify-content: space-between;
   gap: 0 0.75rem;
@@ -395,6 +411,7 @@ canvas.won { cursor: default }
   min-height: 2.5rem;
   padding: 0.4rem 1rem;
   text-align: start;
+  white-space: normal;
 }
 
 .played bdi {
@@ -440,8 +457,10 @@ canvas.won { cursor: default }
   }
 }
 
-/* On the narrowest screens, the four tools have room for their words alone. */
+/* On the narrowest screens, the four tools have room for their words alone, and the list has thin margins. */
 @media (max-width: 22rem) {
   .tools svg { display: none }
   .lakes > div { gap: 0.4rem }
+  .played { padding-inline: 0.5rem }
+  .played header { padding-inline: 0.4rem }
 }

@@ -1,4 +1,5 @@
 // A puzzle in which the player drags the upwellings under a lava lake to match a sketch.
+import widgets/dialog
 import widgets/tooltips
 import ./game
 import ./help { Help }
@@ -16,6 +17,9 @@ with Speaker = BrowserSpeaker {}, Copier = BrowserCopier {}
 
 // Every note has to get past the test of the Sound button.
 claim never uses Speaker.play except [sound.ring]
+
+// A lake is only removed once the player has said yes.
+claim before game.remove_lake(_) { last dialog.confirm returned true }
 
 view Page() {
   <main
@@ -44,6 +48,7 @@ view Page() {
       </section>
     }
     <LakePicker/>
+    <dialog.ConfirmDialog/>
     <tooltips.Tooltips/>
   </main>
 }

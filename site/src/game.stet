@@ -10,6 +10,7 @@ import ./hints { give_hint }
 import ./lake_id { LakeId }
 import ./lakes { LakeNumber }
 import ./logbook { Attempt, Logbook }
+import ./maker { Lake }
 import ./sliding { slide }
 import ./upwellings { Upwellings }
 
@@ -18,6 +19,9 @@ data Drag { pointer: Int, index: Int, offset: Point, before: Upwellings }
 
 // The Undo steps of a lake that isn't showing, and the attempt that they lead back from.
 data Trail { history: undo.History<Upwellings>, end: Attempt }
+
+// What the logbook has for a lake. One that's removed at its start has the same attempt as before.
+data Standing { attempt: Attempt, is_removed: Bool }
 
 live slot = storage.slot("logbook", Logbook(), from_text: read_book, on.outside_change: catch_up())
 pub live book = @slot.value
@@ -39,13 +43,13 @@ tested claim destination_in_address()
   == if @shows_workshop { Destination.workshop } else { :lake(@showing) }
 
 // Another tab may save this lake too, so `seen` is what this one last read or wrote.
-live saved = @book.resume(@showing, @lake)
+live saved = standing_in(@book, @showing, @lake)
 var seen = @saved
 
 // How often the upwellings have come from the logbook, and not from a move in this tab.
 pub var times_resumed = 0
 
-pub var upwellings = @saved.upwellings
+pub var upwellings = @saved.attempt.upwellings
 pub live crust = Crust.over(@upwellings)
 pub live matched_count = @lake.sketch.matched_count(@crust)
 
@@ -63,7 +67,7 @@ var drag: Drag? = none
 pub live is_dragging = @drag is not none
 
 // Apart from a drag that's under way, the player sees just what the logbook has.
-tested claim (@drag?.before else @upwellings) == @saved.upwellings
+tested claim (@drag?.before else @upwellings) == @saved.attempt.upwellings
 
 // The upwelling that was taken hold of last.
 pub var chosen: Int? = none
@@ -109,6 +113,10 @@ task keep_address_true {
   router.replace(if @shows_workshop { address.of_workshop } else { address.of_lake(@showing) })
 }
 
+fn standing_in(logbook: Logbook, id: LakeId, puzzle: Lake) -> Standing {
+  Standing { attempt: logbook.resume(id, puzzle), is_removed: logbook.is_removed(id) }
+}
+
 fn read_book(text: Str) -> Logbook? { Logbook.read(text) }
 
 // Any save replaces the text, so one that's damaged is copied first.
@@ -149,7 +157,7 @@ pub fn open(next: LakeId) {
   if next == @showing { return }
   @has_unread_link = not next.can_open()
   if @has_unread_link { return }
-  if @history.can_undo() { @trails[@showing] = Trail { history: @history, end: @seen } }
+  if @history.can_undo() { @trails[@showing] = Trail { history: @history, end: @seen.attempt } }
   change_book(it => it.visit(next))
   forget_stale_trails()
   @showing = next
@@ -167,17 +175,34 @@ fn resume() {
   @chosen = none
   @notice = ""
   @seen = @saved
-  @upwellings = @saved.upwellings
+  @upwellings = @saved.attempt.upwellings
   @times_resumed += 1
   forget_moves()
 }
 
-// Follows another tab that has played this lake, and clears the Undo of any lake that it's played.
+// Follows another tab that has played or removed this lake, and clears the Undo of any such lake.
 fn catch_up() {
   forget_stale_trails()
   if @saved == @seen { return }
   resume()
-  @notice = "This lake was played in another tab, and is now as it was left there."
+  @notice = if @saved.is_removed {
+    "This lake was removed from Played lakes in another tab, and is back at its start."
+  } else {
+    "This lake was played in another tab, and is now as it was left there."
+  }
+}
+
+pub fn remove_lake(code: Str) {
+  (id, shown) = (LakeId.made(code), @showing)
+  change_book(it => {
+    it.remove(code)
+
+    // An address that names no lake mustn't lead back to it from another.
+    if it.last_lake == id { it.visit(shown) }
+  })
+
+  if id == @showing { resume() }
+  catch_up()
 }
 
 // The last lake leads back to the first.
@@ -295,7 +320,7 @@ fn save(is_hint: Bool = false) {
 
   // A tab that was frozen may have missed another's saves, and then it gives up its move.
   was_written = change_book(it => {
-    is_current = it.resume(played, puzzle) == expected
+    is_current = standing_in(it, played, puzzle) == expected
     if is_current { it.write(played, puzzle, attempt) }
     is_current
   })

@@ -50,7 +50,7 @@ view PlayedLakes() {
         <h2>"Lakes you've played"</h2>
         <button on.click={@is_open = false}>"Close"</button>
       </header>
-      <div class="lists">
+      <div class="lists" tabindex="-1">
         if codes.is_empty() and numbers.is_empty() {
           <p>"Each made or wild lake that you make a move in will appear here."</p>
         }
@@ -58,7 +58,10 @@ view PlayedLakes() {
           <h3>"Made lakes"</h3>
           <ul class="made">
             for code in codes {
-              <li><MadeLakeRow id={:made(code)} on.open={@is_open = false}/></li>
+              <li>
+                <MadeLakeButton id={:made(code)} on.open={@is_open = false}/>
+                <RemoveButton code={code}/>
+              </li>
             }
           </ul>
         }
@@ -75,7 +78,7 @@ view PlayedLakes() {
   }
 }
 
-view MadeLakeRow(id: LakeId, on.open) {
+view MadeLakeButton(id: LakeId, on.open) {
   live mark = game.book.mark(id)
   live story = id.story()
 
@@ -92,6 +95,32 @@ view MadeLakeRow(id: LakeId, on.open) {
     <bdi>{@story.name}</bdi>
     <span>{@story.summary()}</span>
     <small>{@mark.label}</small>
+  </button>
+}
+
+view RemoveButton(code: Str) {
+  live story = LakeId.made(code).story()
+
+  action ask() {
+    skip if running
+
+    is_sure = await dialog.confirm(
+      "Remove “{@story.name}”?",
+      detail: "This lake ({@story.summary()}) starts over, and only its link will lead back to it.",
+      accept: "Remove",
+      is_destructive: true,
+    )
+
+    if is_sure { game.remove_lake(code) }
+  }
+
+  <button
+    class="remove"
+    aria-label="Remove {@story.name}, {@story.summary()}"
+    aria-haspopup="dialog"
+    on.click={ask()}
+  >
+    "Remove"
   </button>
 }
 
