@@ -455,6 +455,17 @@ dialog {
     order: 1;
     min-height: 4.5rem;
   }
+
+  /* The first reason has room kept for it under the verdict, so it's in view with the lake and
+     doesn't move the buttons. Any others stay below them. */
+  .workbench::before {
+    content: "";
+    height: 3.8rem;
+  }
+
+  .workbench::before, .reasons li:first-child { grid-area: 2 / 1 }
+  .notices, .reasons { display: contents }
+  .reasons li { margin: 0 0 0 1.25rem }
 }
 
 /* On the narrowest screens, the four tools have room for their words alone, and the list has thin margins. */

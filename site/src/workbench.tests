@@ -1,10 +1,12 @@
 // What the workshop says about a draft, and where it marks the lake.
+import json
 import test_tabs { BrowserTab, css }
 import vectors { vec2 }
 import ./browsing {
-  color_at, drag, is_chalk, is_molten, open_address, open_lake, open_draft, saved_draft,
+  color_at, drag, is_chalk, is_molten, open_address, open_lake, open_draft, pixel_of, saved_draft,
   wait_for_paint,
 }
+import ./draft { Draft }
 import ./geometry { Point }
 import ./helpers { anchor, loose, loose_at, pattern_of, triangle }
 
@@ -81,4 +83,40 @@ test "the draft shows its cracks, sketch and chosen cloud, even over a lake that
   tab.press("n")
   wait_for_paint()
   expect color_at(tab, vec2(125.0, 250.0)).g < 100
+}
+
+fn shows_lake_and_first_reason(tab: BrowserTab) -> Bool {
+  (lake, words) =
+    (tab.bounding_box(css("canvas")), tab.bounding_box(css(".reasons li:first-child")))
+  (near, far) = (pixel_of(tab, vec2(-460.0, -460.0)), pixel_of(tab, vec2(460.0, 460.0)))
+  lake.x + near.x >= 0.0
+    and lake.x + far.x <= 320.0
+    and lake.y + near.y >= 0.0
+    and lake.y + far.y <= words.y
+    and words.x + words.width <= 320.0
+    and words.y + words.height <= 640.0
+}
+
+test "on a small phone, the first reason shows with the whole lake, and doesn't move the buttons" {
+  set_time_limit(180s)
+  close = pattern_of([anchor(0, 0), loose(159, 0)])
+
+  // This one's reason has the most words.
+  diamond = pattern_of(loose_at([(-150, 0), (150, 0), (0, -182), (0, 182)]).all)
+  for name in ["", "W".repeat(30)] {
+    tab = open_draft(triangle(), name: name)
+    tab.resize(320, 640)
+    buttons = tab.bounding_boxes(css(".chosen, .chosen + .tools"))
+    for (pattern, count) in [(close, 1), (diamond, 1), (close.with_junctions(true), 2)] {
+      tab.store(:local, "draft", json.encode(Draft { name, pattern }))
+      expect complaints(tab).size == count and shows_lake_and_first_reason(tab)
+      expect tab.bounding_boxes(css(".chosen, .chosen + .tools")) == buttons
+    }
+
+    // That button is far down the page.
+    tab.visit("/?lake=1")
+    tab.click("Make a lake")
+    expect shows_lake_and_first_reason(tab)
+    tab.close()
+  }
 }
