@@ -57,10 +57,10 @@ view PlayedLakes() {
         if not codes.is_empty() {
           <h3>"Made lakes"</h3>
           <ul class="made">
-            for code in codes {
+            for row, code in codes key code {
               <li>
-                <MadeLakeButton id={:made(code)} on.open={@is_open = false}/>
-                <RemoveButton code={code}/>
+                <MadeLakeButton id={:made(code)} row={row} on.open={@is_open = false}/>
+                <RemoveButton code={code} row={row}/>
               </li>
             }
           </ul>
@@ -78,11 +78,12 @@ view PlayedLakes() {
   }
 }
 
-view MadeLakeButton(id: LakeId, on.open) {
+view MadeLakeButton(id: LakeId, row: Int, on.open) {
   live mark = game.book.mark(id)
   live story = id.story()
 
   <button
+    id="made-{row}"
     class="mark-{@mark.name}"
     aria-label="{@story.name}, {@mark.label}"
     aria-description={@story.summary()}
@@ -98,7 +99,7 @@ view MadeLakeButton(id: LakeId, on.open) {
   </button>
 }
 
-view RemoveButton(code: Str) {
+view RemoveButton(code: Str, row: Int) {
   live story = LakeId.made(code).story()
 
   action ask() {
@@ -111,7 +112,12 @@ view RemoveButton(code: Str) {
       is_destructive: true,
     )
 
-    if is_sure { game.remove_lake(code) }
+    if not is_sure { return }
+    game.remove_lake(code)
+
+    // The keyboard goes to the row that takes this one's place, or to the last.
+    count = game.book.played_made_lakes().size
+    if count > 0 { Window.focus("made-{min(row, count - 1)}") }
   }
 
   <button

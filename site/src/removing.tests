@@ -3,13 +3,13 @@ import json
 import test_tabs { BrowserTab, css, open_blank_tab }
 import vectors { vec2 }
 import ./browsing {
-  drag, drag_loose, has_upwelling, is_won, link_to, open_address, open_draft, open_lake,
+  drag, drag_loose, has_upwelling, is_won, link_to, open_address, open_draft, open_lake, open_saved,
   saved_draft, start_of,
 }
 import ./draft { Draft }
 import ./helpers { code_for, fullest, lake_of, made, triangle }
 import ./lake_id { LakeId }
-import ./logbook { Logbook }
+import ./logbook { Attempt, Logbook }
 
 with test_tabs
 
@@ -203,8 +203,8 @@ test "lakes of one name are removed by keyboard on a small phone, and a wild one
   for key in ["tab", "enter"] { tab.press(key) }
   expect rows(tab) == [ash_row]
 
-  // The focus is still in the list, which leads to the other Ash.
-  for key in ["tab", "enter"] { tab.press(key) }
+  // The focus has gone to the other Ash.
+  tab.press("enter")
   expect tab.address() == link_to(made("Ash")) and has_upwelling(tab, astray)
   for key in ["enter", "tab", "tab", "enter", "tab", "enter"] { tab.press(key) }
   expect tab.texts(css("dialog h3")) == ["Wild lakes"]
@@ -232,4 +232,23 @@ test "the longest name is removed by touch, and its row and question fit a small
 
   tab.tap("Remove")
   expect rows(tab) == [] and tab.has_text(css("dialog"), "will appear here")
+}
+
+test "the keyboard keeps its place in a long list" {
+  set_time_limit(180s)
+  (lake, names) = (lake_of(made("")), List.filled_by(500, i => "Try {i.zero_pad(3)}"))
+  var book = Logbook()
+  for name in names {
+    book.write(made(name), lake, Attempt { upwellings: lake.start })
+  }
+
+  tab = open_saved(json.encode(book))
+  tab.click("Played lakes")
+  for (gone, next) in [("Try 400", "Try 401"), ("Try 499", "Try 498")] {
+    tab.press_in("Remove {gone}, 3 upwellings, cracks", "enter")
+    for key in ["tab", "enter"] { tab.press(key) }
+    expect tab.is_focused("{next}, not matched yet")
+  }
+
+  expect tab.texts(css(".made bdi")) == names[..400] + names[401..499]
 }
