@@ -19,7 +19,7 @@ with Speaker = BrowserSpeaker {}, Copier = BrowserCopier {}
 claim never uses Speaker.play except [sound.ring]
 
 // A lake is only removed once the player has said yes.
-claim before game.remove_lake(_) { last dialog.confirm returned true }
+claim before game.remove_lake(_) { dialog.confirm returned true }
 
 view Page() {
   <main

@@ -157,7 +157,10 @@ pub fn open(next: LakeId) {
   if next == @showing { return }
   @has_unread_link = not next.can_open()
   if @has_unread_link { return }
-  if @history.can_undo() { @trails[@showing] = Trail { history: @history, end: @seen.attempt } }
+  if @history.can_undo() {
+    @trails[@showing] = Trail { history: @history, end: @seen.attempt }
+  }
+
   change_book(it => it.visit(next))
   forget_stale_trails()
   @showing = next

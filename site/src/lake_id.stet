@@ -47,7 +47,14 @@ pub fn LakeId.story(self) -> Story {
   match self {
     :numbered(number) => {
       Entry { name, recipe, brief, lesson, .. } = lakes.entry(number)
-      Story { label: "Lake {number}", name, plates: recipe.plates, style: recipe.style, brief, lesson }
+      Story {
+        label: "Lake {number}",
+        name,
+        plates: recipe.plates,
+        style: recipe.style,
+        brief,
+        lesson,
+      }
     }
     :made(code) => {
       draft = draft_in(code) else panic("only an intact code gets this far")

@@ -237,7 +237,7 @@ pub fn Logbook.played_made_lakes(self) -> List<Text> {
     }
   }
 
-  rows = @made_codes().map(code => {
+  rows = @made_codes().filter(code => not @is_removed(:made(code))).map(code => {
     id = LakeId.made(code)
     (@mark(id) != :unmatched, alphabetical(id.story().name), code)
   })
@@ -246,10 +246,10 @@ pub fn Logbook.played_made_lakes(self) -> List<Text> {
 }
 
 fn Logbook.made_codes(self) -> List<Text> {
-  claim every code: Text { result.has(code) == @is_listed(:made(code)) }
+  claim every code: Text { result.has(code) == @has_played(:made(code)) }
 
   ids = @attempts.keys() + @marks.keys().filter(id => not @attempts.has(id))
-  ids.filter_map(id => if id is :made(code) and not @is_removed(id) { some(code) } else { none })
+  ids.filter_map(id => if id is :made(code) { some(code) } else { none })
 }
 
 // A name without its case or accents, so that "Åsa" comes between "Amber" and "ash".
@@ -287,7 +287,7 @@ pub fn Logbook.write(edit self, id: LakeId, lake: Lake, attempt: Attempt) {
 
   claim @last_lake == id and not @has_lost_progress
   claim @attempts.get(id) == Attempt { ..attempt, was_helped: is_helped }
-  claim @is_listed(id)
+  claim every each: LakeId { @is_listed(each) == (each == id or (old self).is_listed(each)) }
   claim every other: LakeId { other == id or @mark(other) == (old self).mark(other) }
   claim every other: LakeId {
     other == id or @removed.get(other) == (old @removed).get(other)
