@@ -20,14 +20,14 @@ It's written in Stet, whose pages are experimental. It has only been tried in Ch
 - By keyboard, N chooses an upwelling and the arrows move it, farther with Shift. The ? button lists the other keys.
 - An address that names no lake opens the one that you last played, and then names it. If it was meant to name one, as `/?lake=1000` or a made lake's damaged address was, a notice beside the story says that the link couldn't be read, until you move or go elsewhere.
 - The browser remembers how you left each lake, and your best result there. A hint counts until the lake is won, even if you undo it or go on in another tab. Winning without hints after Play again earns the full mark.
-- **Played lakes** lists each made or wild lake in which you've made a move or earned a mark, even if the move was taken back or its layout was dropped. Under each heading, those without a mark come first. Wild lakes go by number, and made ones by name, whatever its case and accents. Under a made lake's name are its number of upwellings and its kind of sketch.
+- **Played lakes** lists each made or wild lake in which you've made a move or earned a mark, even if the move was taken back or its layout was dropped, unless you've removed it since. Under each heading, those without a mark come first. Wild lakes go by number, and made ones by name, whatever its case and accents. Under a made lake's name are its number of upwellings and its kind of sketch.
 - **Remove** takes a made lake off that list, in every tab, once you've confirmed it. The lake goes back to its start with nothing to undo, and goes on showing if it was. Its link and Play it still open it, and only a move there lists it again.
 - A removed lake keeps its mark, and a hint that was taken there still counts until it's won, as after Reset. If it was the last lake played, the one that's showing takes its place.
 - A made lake plays by all the rules of a numbered one. Its story, like a wild lake's, says what to do with its kind of sketch.
 - Each lake keeps its own Undo until the page is reloaded or closed. Play again can't be undone. The button of the lake that's showing changes nothing.
-- If some saved progress can't be read, only that is dropped: one lake's layout, one mark, or which lake was the last. A lake whose layout is dropped starts afresh, owes no hint and keeps its mark. A notice beside the story says so until your next move, even after a reload, and the damaged text stays in the browser, under `logbook.unread`.
+- If some saved progress can't be read, only that is dropped: one lake's layout, one mark, one removal, or which lake was the last. A lake whose layout is dropped starts afresh, owes no hint and keeps its mark. One whose removal is dropped may be listed again. A notice beside the story says so until your next move, even after a reload, and the damaged text stays in the browser, under `logbook.unread`.
 - A layout that can be read but doesn't fit its lake is dropped in the same way, when that lake is next shown.
-- Tabs that show the same lake follow each other's moves. A move in one tab clears that lake's Undo in the rest, whether or not they're showing it. If the browser had frozen a tab meanwhile, your first move there is dropped while it catches up, and it says so.
+- Tabs that show the same lake follow each other's moves. A move or a removal in one tab clears that lake's Undo in the rest, whether or not they're showing it. If the browser had frozen a tab meanwhile, your first move there is dropped while it catches up, and it says so.
 
 ## Making a lake
 
@@ -71,7 +71,7 @@ The lake is 920 units across. A proof says nothing about a call that panics, or 
 - Checked each time that a code is made into a lake, and proved never to be skipped: it meets each rule of fairness, its answer wins and its start doesn't.
 - Proved: that lake has the upwellings and sketch that were read from its code, and starts with just their anchors, in their places.
 - Proved: the workshop's judge calls a draft unfair only if it breaks one of those rules, or if no start was found. A draft always keeps to its limits on upwellings and clouds.
-- Only tested: whether a clue is on a plate's edge, which is compared with the plates' outlines, and that a start is found, which it was for every generated draft. So are the words and marks for each reason, and that the page opens and sends no other kind of lake.
+- Only tested: whether a clue is on a plate's edge, which is compared with the plates' outlines, and that a start is found, which it was for every generated draft. So are the words and marks for each reason, that the first shows with the whole lake at 320 by 640 pixels, and that the page opens and sends no other kind of lake.
 
 **A link opens exactly the lake that was made, or says that it can't.**
 - Checked on every read, and proved never to be skipped: the lake that's read from a code has that very code, so no two codes are read as the same draft.
@@ -88,20 +88,26 @@ The lake is 920 units across. A proof says nothing about a call that panics, or 
 
 **A lake is as you left it.**
 - Proved: the logbook gives a lake back as it was saved, if that fits. To fit, it needs the right number of upwellings and all of its starting anchors, with any other anchor in one of yesterday's places. One that doesn't fit is never resumed.
-- Only tested: that each move is saved, that a tab shows what the logbook has and never saves over moves that it hasn't seen, and that progress from the first version still loads. An earlier version of the page takes today's logbook for a damaged one, and keeps only its numbered lakes. The browser has no lock on its storage, so of two saves within a few milliseconds, one may be lost.
+- Only tested: that each move is saved, that a tab shows what the logbook has and never saves over moves that it hasn't seen, and that progress from the first version still loads. An earlier version of the page takes today's logbook for a damaged one. It forgets the removals, and if it's from before the workshop, it keeps only the numbered lakes. The browser has no lock on its storage, so of two saves within a few milliseconds, one may be lost.
 
 **Undo only leads to a layout that you had on this lake, and never over another tab's move.**
 - Only tested, against a plain model over random play on three lakes. A tab knows of another's move by what's saved, so one that was frozen keeps its Undo if the lake was put back exactly as it had been.
 
 **Damage to one saved entry never costs another, and never gives a mark.**
-- Proved, of the entries that were found in a damaged logbook: each lake keeps a layout and a mark if it had one that could be read, and gets none that wasn't saved for it. Of two marks for one lake, it keeps the lower.
+- Proved, of the entries that were found in a damaged logbook: each lake keeps a layout and a mark if it had one that could be read, and gets none that wasn't saved for it. Of two marks for one lake, it keeps the lower. Each removal that could be read is kept, and no other lake is removed.
 - Proved: a layout that's dropped for not fitting leaves its lake at the start with no hint owed, and changes no mark and no other layout.
 - Only tested: finding the entries, with generated JSON in place of each and a slip at each character, and in a text that's cut short. So are the notice, the copy of the text, and that a hint's anchor counts as a hint whatever else was saved.
 - Damage that leaves a sound entry, such as a mark whose 46 has become 45, can't be told from what the game saves. A field that this version doesn't know counts as damage, and only that field is dropped.
 
-**Every made or wild lake that you've played can be found again.**
-- Proved: the list holds just the wild lakes that the logbook has an entry for, once each and in that order. The same goes for the made lakes, though that each is there only once, and how case and accents are set aside, are only tested. No change to the logbook takes a lake off it, and a damaged entry that was found with its number or code still counts.
-- Only tested: that the page shows that list, by keyboard and at 320 pixels too, and that a look or a tap saves no entry. How fast it opens was measured by hand, at under 0.1 s with all 987 wild lakes, and under 0.4 s with 500 made ones.
+**Every made or wild lake that you've played can be found again, unless you remove it.**
+- Proved: the list holds just the wild lakes that the logbook has an entry for, once each and in that order. The same goes for the made lakes that haven't been removed, though that each is there only once, and how case and accents are set aside, are only tested. No change to the logbook but a removal takes a lake off it, and a damaged entry that was found with its number or code still counts.
+- Only tested: that the page shows that list, by keyboard and at 320 pixels too, and that a look or a tap saves no entry. How fast it opens was measured by hand, at under 0.1 s with all 987 wild lakes, and under 0.5 s with 500 made ones.
+
+**Removing a lake changes no other, and it stays off the list until you next move in it.**
+- Proved: a removal takes that made lake off the list and back to its start. It changes no mark and no other lake's layout or place on the list, and a hint that was owed is still owed, unless the layout didn't fit.
+- Proved: no change to the logbook but a move puts a lake on the list, and a move lists only its own lake.
+- Proved: the page's action for removing a lake is only called after a question has been answered with yes.
+- Only tested: that the question and the button are about the same lake, that the draft is left alone, that a removal outlasts a reload, and that every tab follows it and clears that lake's Undo. So is removing by mouse, touch and keyboard at 320 pixels.
 
 **Hints finish a lake.**
 - Proved: a hint that's given anchors one loose upwelling in one of yesterday's places, and moves no other.
