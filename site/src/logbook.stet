@@ -287,7 +287,10 @@ pub fn Logbook.write(edit self, id: LakeId, lake: Lake, attempt: Attempt) {
 
   claim @last_lake == id and not @has_lost_progress
   claim @attempts.get(id) == Attempt { ..attempt, was_helped: is_helped }
-  claim every each: LakeId { @is_listed(each) == (each == id or (old self).is_listed(each)) }
+  claim every each: LakeId {
+    @is_listed(each) == (each == id or (old self).is_listed(each))
+  }
+
   claim every other: LakeId { other == id or @mark(other) == (old self).mark(other) }
   claim every other: LakeId {
     other == id or @removed.get(other) == (old @removed).get(other)
