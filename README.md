@@ -44,12 +44,17 @@ It's written in Stet, whose pages are experimental. It has only been tried in Ch
 
 ## The rules, and how each is checked
 
-The lake is 920 units across. A proof says nothing about a call that panics, or about what a view or the canvas shows.
+The lake is 920 units across. The *logbook* is the progress that the browser saves. A made lake's *code* is the part of its address that describes it.
+
+Several rules share these gaps:
+- A proof says nothing about a call that panics, or about what the page shows.
+- The proofs about progress cover the logbook alone. It's only tested that the page tells it of each move, hint and removal, names the right lake, and saves the result.
+- The proofs about cracks and junctions take them as the page works them out. The last step of that is only tested, as the first rule says.
 
 **The plates cover the lake without overlapping, with one for each upwelling.**
 - Proved: each whole-numbered spot has one owner, its nearest upwelling, and each upwelling owns its own spot. There's one plate for each upwelling.
 - Proved: the border of two plates runs just where no other upwelling is nearer, and every point of it is equally far from both. That's why neighbors are mirror images. It's worked out from shore to shore, in steps of under 0.03 units.
-- Proved: upwellings stay within 430 units of the center and at least 44 apart, and neither a drag nor a hint moves an anchored one.
+- Proved: upwellings stay within 430 units of the center and at least 44 apart. In play, neither a drag nor a hint moves an anchored one.
 - Only tested: turning those borders into outlines, cracks and junctions, which uses floating point. The outlines are compared with the proved owner all over the lake, for generated layouts.
 
 **A win depends on matching the visible clues, wherever the upwellings sit.**
@@ -69,9 +74,10 @@ The lake is 920 units across. A proof says nothing about a call that panics, or 
 
 **Any made lake that opens is fair, and doesn't start won.**
 - Checked each time that a code is made into a lake, and proved never to be skipped: it meets each rule of fairness, its answer wins and its start doesn't.
-- Proved: that lake has the upwellings and sketch that were read from its code, and starts with just their anchors, in their places.
+- Proved: that lake's answer is the upwellings that were read from its code, and it starts with just their anchors, in their places. That its sketch has the right kind and clouds is only tested.
 - Proved: the workshop's judge calls a draft unfair only if it breaks one of those rules, or if no start was found. A draft always keeps to its limits on upwellings and clouds.
-- Only tested: whether a clue is on a plate's edge, which is compared with the plates' outlines, and that a start is found, which it was for every generated draft. So are the words and marks for each reason, that the first shows with the whole lake at 320 by 640 pixels, and that the page opens and sends no other kind of lake.
+- Only tested: telling whether a plate has a clue on its edge, that a start is found for an otherwise fair draft, and that the page opens and sends only fair lakes.
+- Only tested: the words and marks for each reason, and that the first shows with the whole lake at 320 by 640 pixels.
 
 **A link opens exactly the lake that was made, or says that it can't.**
 - Checked on every read, and proved never to be skipped: the lake that's read from a code has that very code, so no two codes are read as the same draft.
@@ -79,34 +85,41 @@ The lake is 920 units across. A proof says nothing about a call that panics, or 
 - Only tested: two codes and their starts are pinned in links.tests, and one is checked in a browser too. A change to the format or the scattering fails there.
 
 **Making or playing one lake never changes your progress on another.**
-- Proved: saving a move changes no other lake's layout or mark, whether it's numbered or made, and converting an earlier version's list of layouts or marks keeps each numbered lake's entry.
+- Proved: saving a move changes no other lake's layout or mark, whether it's numbered or made.
 - Only tested: that the workshop saves nothing but the draft, and that a tab never saves or undoes over a pattern that it hasn't seen.
 
 **Only a win earns a mark, and playing never lowers one.**
-- Proved: the logbook judges each attempt itself. A match marks that lake, as unaided only if no hint counts against it or it already was. Nothing else changes a mark once it's been read, and no move makes the logbook forget a saved hint before a win.
-- Only tested: that the game gives the logbook the right lake and attempt, and tells it of each hint.
+- Proved: saving a layout that matches the sketch marks that lake. No other change to the logbook touches a mark, and none lowers one.
+- Proved: no move clears a saved hint before a win, and that win can't earn the full mark.
+- Only tested: that a win without hints earns the full mark, the first time or after Play again.
 
 **A lake is as you left it.**
 - Proved: the logbook gives a lake back as it was saved, if that fits. To fit, it needs the right number of upwellings and all of its starting anchors, with any other anchor in one of yesterday's places. One that doesn't fit is never resumed.
-- Only tested: that each move is saved, that a tab shows what the logbook has and never saves over moves that it hasn't seen, and that progress from the first version still loads. An earlier version of the page takes today's logbook for a damaged one. It forgets the removals, and if it's from before the workshop, it keeps only the numbered lakes. The browser has no lock on its storage, so of two saves within a few milliseconds, one may be lost.
+- Only tested: that a layout which you reached by playing always fits, and is never dropped as damaged.
+- Only tested: that a tab shows what the logbook has, and never saves over moves that it hasn't seen. The browser has no lock on its storage, so of two saves within a few milliseconds, one may be lost.
+- Only tested: that progress from the first version still loads. One step of that is proved: converting its layouts and marks keeps each lake's own.
+- Going back to an earlier version of the page loses progress. It forgets the removals, and if it's from before the workshop, it keeps only the numbered lakes.
 
 **Undo only leads to a layout that you had on this lake, and never over another tab's move.**
 - Only tested, against a plain model over random play on three lakes. A tab knows of another's move by what's saved, so one that was frozen keeps its Undo if the lake was put back exactly as it had been.
 
 **Damage to one saved entry never costs another, and never gives a mark.**
-- Proved, of the entries that were found in a damaged logbook: each lake keeps a layout and a mark if it had one that could be read, and gets none that wasn't saved for it. Of two marks for one lake, it keeps the lower. Each removal that could be read is kept, and no other lake is removed.
+- Proved, of the entries that were found in a damaged logbook: each lake keeps a layout and a mark if it had one that could be read, and gets none that wasn't saved for it. Each removal that could be read is kept, and no other lake is removed.
 - Proved: a layout that's dropped for not fitting leaves its lake at the start with no hint owed, and changes no mark and no other layout.
-- Only tested: finding the entries, with generated JSON in place of each and a slip at each character, and in a text that's cut short. So are the notice, the copy of the text, and that a hint's anchor counts as a hint whatever else was saved.
-- Damage that leaves a sound entry, such as a mark whose 46 has become 45, can't be told from what the game saves. A field that this version doesn't know counts as damage, and only that field is dropped.
+- Only tested: finding those entries in a text that's garbled or cut short. So are the notice, the copy of the text, and that a hint's anchor counts as a hint whatever else was saved.
+- The rule doesn't hold if damage turns one lake's number into another's. A mark whose 46 has become 45 goes to lake 45, and if that has a mark already, it keeps the lower of the two.
+- A field that this version doesn't know counts as damage, and is dropped whole. So a slip in the word "marks" costs every mark.
 
 **Every made or wild lake that you've played can be found again, unless you remove it.**
-- Proved: the list holds just the wild lakes that the logbook has an entry for, once each and in that order. The same goes for the made lakes that haven't been removed, though that each is there only once, and how case and accents are set aside, are only tested. No change to the logbook but a removal takes a lake off it, and a damaged entry that was found with its number or code still counts.
+- Proved: the list holds just the wild and made lakes that have a saved layout or mark, apart from those that were removed. Those without a mark come first, and then they go by number or name.
+- Proved: no change to the logbook but a removal takes a lake off the list. A damaged entry still lists its lake, if it was found with its number or code.
+- Only tested: that no made lake is listed twice, and that the order of names ignores case and accents.
 - Only tested: that the page shows that list, by keyboard and at 320 pixels too, and that a look or a tap saves no entry. How fast it opens was measured by hand, at under 0.1 s with all 987 wild lakes, and under 0.5 s with 500 made ones.
 
 **Removing a lake changes no other, and it stays off the list until you next move in it.**
-- Proved: a removal takes that made lake off the list and back to its start. It changes no mark and no other lake's layout or place on the list, and a hint that was owed is still owed, unless the layout didn't fit.
-- Proved: no change to the logbook but a move puts a lake on the list, and a move lists only its own lake.
-- Proved: the page's action for removing a lake is only called after a question has been answered with yes.
+- Proved: a removal takes that made lake off the list and back to its start. It changes no mark, and no other lake's layout or place on the list. A hint still counts afterward, unless the layout didn't fit.
+- Proved: no change to the logbook but a move puts a lake on the list, and a move lists only its own lake. Damage to the saved removal can list it again, and so can an earlier version of the page.
+- Proved: the page's action for removing a lake only runs after you've answered a question with yes.
 - Only tested: that the question and the button are about the same lake, that the draft is left alone, that a removal outlasts a reload, and that every tab follows it and clears that lake's Undo. So is removing by mouse, touch and keyboard at 320 pixels.
 
 **Hints finish a lake.**
