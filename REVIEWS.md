@@ -38,3 +38,45 @@ All of it was done on the built page, in Chromium.
 - The first reason at 320 by 640 pixels, under names of 30 wide characters.
 
 Sound and other browsers weren't tried.
+
+## 2027-01-09, at 90d6428
+
+A second review of the same code, which looked where the first didn't. Three small bugs were found. None costs a mark or a lake's layout, and no proved rule was seen to fail. The two bugs above are still open.
+
+### Bugs, worst first
+
+**1. Keys pressed in the link's box change the draft, and the link vanishes.**
+- Input: in the workshop, drag the upwelling at (180, 100) to (200, 120). Press Copy link, click or Tab into the box that holds the link, and press Shift+Right, as if to select some of it.
+- Right answer: the draft stays as it is, and so does the link. Keys in a text box belong to the box, as they do in Name. If the browser refuses to copy, the page itself sends the player there, with "copy it from here".
+- What it did: the upwelling moved to (220, 120), and that was saved. The box and its link went. Left moved it by 1 unit, which is too little to see but makes another lake, with another link. Backspace or Delete removed the upwelling, and C added a cloud. Undo takes the change back, and Ctrl+A and Ctrl+C do no harm.
+
+**2. Once the browser has restarted its graphics, the lake is painted wrongly until a reload.**
+- Input: open lake 3 in a Chromium whose canvas is drawn by the GPU, and have it restart its GPU process, as it does after a fault in a driver. Here that was SwiftShader, and DevTools' `Browser.crashGpuProcess`. The canvas gets `contextlost` and then `contextrestored`.
+- Right answer: the lake as it was, with its plates covering it, as SPEC.md says they always do.
+- What it did: the plates and the shore vanished, leaving the cracks, upwellings and sketch. With reduced motion on, the canvas was wholly blank. After a move, only one plate was painted, bright red and running out past the shore, and the rock and boulders were still missing. Lake 6 then had just one plate painted too. Moves were still saved, and a reload mended the picture.
+
+**3. In a high-contrast theme, the Sound button is invisible while sound is on.**
+- Input: open any lake with `forced-colors: active`, which Windows' contrast themes set. Here DevTools emulated it.
+- Right answer: a button that can be seen, like the ? beside it. Sound starts on, and this is the page's only way to turn it off.
+- What it did: its icon and border were white on white in the light theme, and black on black in the dark one.
+
+### For the owner to decide
+
+Each of these was seen.
+- **On a phone, choosing a lake leaves it mostly off the screen.** At 320 by 640 pixels, scroll to the bottom and tap lake 10. Its name and the top two thirds of it stay above the screen. Make a lake and Play it do bring the lake into view.
+- **Large text pushes buttons off the side.** At 360 pixels wide, with the browser's font at 24 pixels, about half of Reset and of lakes 4, 8 and 12 is cut off. The same happens at 240 pixels wide with the usual font, and the page doesn't scroll sideways. All of them fit at 280.
+- **The letter keys do nothing on a Russian layout.** N is the only way to choose an upwelling without a pointer or a hint, so a keyboard player has to switch layouts. Ctrl+Z does work.
+
+### What was tried, and held
+
+All but the last was done on the built page, in Chromium.
+- 2,520 random steps in two tabs, on three numbered and three made lakes: drags, canceled drags, hints, Undo, Reset, Play again, links, the workshop and removals. They included 366 wins and 64 removals. After each, both tabs' painted upwellings, Undo, mark and address agreed with a separate model, and so did the list whenever it was opened. The model took the page's word for what wins.
+- Sound, by recording the notes that reached Web Audio. A win had its chord even on the first drag, tap or key. There was none with Sound off, even if another tab turned it off, nor on opening a won lake or following another tab.
+- A second finger, a canceled touch, a turned phone, the right mouse button and an opened dialog, each during a drag.
+- Double clicks and double taps on Played lakes, Remove, and both answers to its question.
+- The workshop's keys while typing a name, and Japanese composition at the limit of 30 characters. The keys after the focused button was disabled.
+- A win while storage was full. The page said that it couldn't save, and saved the win once there was room.
+- Three minutes of animation, in which memory stayed level. 600 presses of Random lake, of which the slowest took 0.2 s.
+- No wild lake has a ring that reaches past the shore, where a junction inside it wouldn't count.
+
+Other browsers, a real phone and a screen reader weren't tried, and nobody listened to the sound.
