@@ -4,7 +4,7 @@ import ./browsing {
   color_at, drag, drag_loose, heading, is_won, link_to, open_address, open_draft, tally,
   saved_draft, wait_for_paint,
 }
-import ./helpers { fullest, made, triangle }
+import ./helpers { fullest, loose, made, triangle }
 
 with test_tabs
 
@@ -44,6 +44,33 @@ test "the link is shown even if copying is refused" with Copier = RefusingCopier
   tab.click("Copy link")
   expect tab.value("Link").ends_with(link_to(made(""))) and tab.copied() is none
   expect tab.has_text(css(".link-shown"), "wouldn't copy")
+}
+
+fn expect_link_box_to_keep_its_keys() {
+  tab = open_address("/?workshop")
+  drag(tab, vec2(180.0, 100.0), vec2(200.0, 120.0))
+  tab.click("Copy link")
+  (draft, link) = (saved_draft(tab), tab.value("Link"))
+  tab.click("Link")
+  for key in "shift+right left backspace delete c u a j n ctrl+z".words() {
+    tab.press(key)
+    expect saved_draft(tab) == draft and tab.value("Link") == link
+    expect tab.texts(css(".chosen p")) == ["Upwelling at (200, 120)"]
+  }
+
+  tab.set_clipboard("")
+  for key in ["ctrl+a", "ctrl+c", "tab", "shift+right"] { tab.press(key) }
+  expect tab.copied() == link and saved_draft(tab).pattern.upwellings.all[2] == loose(220, 120)
+}
+
+test "keys in the link's box leave the draft alone, and Tab leads out of it" {
+  set_time_limit(120s)
+  expect_link_box_to_keep_its_keys()
+}
+
+test "the link's box keeps its keys when copying is refused" with Copier = RefusingCopier {} {
+  set_time_limit(120s)
+  expect_link_box_to_keep_its_keys()
 }
 
 test "an unfair draft can't be sent or played" {
