@@ -151,3 +151,36 @@ test "the help lists the workshop's keys, which don't work there or in the name"
   tab.press("up")
   expect saved_draft(tab).pattern.upwellings.all[0] == anchor(0, -201)
 }
+
+// It finds the boxes by Tab and takes the keys from the workshop's lists, so it covers new ones
+// too.
+test "no key in any text box changes the pattern, and none in a read-only box changes anything" {
+  set_time_limit(240s)
+  browser_keys: List<Text> = [
+    "ctrl+shift+z", "ctrl+y", "ctrl+x", "ctrl+v", "ctrl+a", "home", "enter", "space",
+  ]
+  all_keys =
+    (listed_edits + piece_keys).map(command => command.keys.replace("mod", "ctrl")) + browser_keys
+
+  // The workshop has a step to undo, and the browser has typing to undo and redo.
+  tab = open_draft(triangle())
+  press_each(tab, "n up")
+  tab.focus("Name")
+  press_each(tab, "a s h left backspace ctrl+z")
+  tab.click("Copy link")
+  var untried = tab.count(css("input, textarea"))
+  expect untried >= 2
+  tab.focus("Played lakes")
+  while untried > 0 {
+    tab.press("shift+tab")
+    if tab.count(css(":is(input, textarea):focus")) == 0 { continue }
+    untried -= 1
+    is_read_only = tab.attribute(css(":focus"), "readonly") is not none
+    (draft, screen) = (saved_draft(tab), tab.screen())
+    for key in all_keys {
+      tab.press(key)
+      expect saved_draft(tab).pattern == draft.pattern
+      if is_read_only { expect saved_draft(tab) == draft and tab.screen() == screen }
+    }
+  }
+}
