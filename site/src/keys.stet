@@ -1,4 +1,5 @@
 // Playing, and making a lake, by keyboard.
+import browser
 import vectors { vec2 }
 import widgets/shortcuts { Command, Listener }
 import ./game
@@ -63,8 +64,12 @@ live edits = if workshop.chosen is none { listed_edits } else { listed_edits + p
 var listener = Listener()
 
 pub fn press(event: KeyEvent) {
-  if game.shows_workshop { press_in_workshop(event) } else { press_in_game(event) }
+  // The listener leaves a text field its keys, but a read-only one isn't reported as one.
+  key = KeyEvent { ..event, in_text_field: event.in_text_field or is_in_read_only_box() }
+  if game.shows_workshop { press_in_workshop(key) } else { press_in_game(key) }
 }
+
+pub fn is_in_read_only_box() -> Bool { document.active_element?.matches("[readonly]") == true }
 
 fn press_in_game(event: KeyEvent) {
   command = @listener.press(event, @commands) else return

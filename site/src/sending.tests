@@ -58,9 +58,12 @@ fn expect_link_box_to_keep_its_keys() {
     expect tab.texts(css(".chosen p")) == ["Upwelling at (200, 120)"]
   }
 
-  tab.set_clipboard("")
   for key in ["ctrl+a", "ctrl+c", "tab", "shift+right"] { tab.press(key) }
-  expect tab.copied() == link and saved_draft(tab).pattern.upwellings.all[2] == loose(220, 120)
+  expect saved_draft(tab).pattern.upwellings.all[2] == loose(220, 120)
+
+  // `copied` doesn't see what the browser copies by itself, so it's pasted.
+  tab.press_in("Name", "ctrl+v")
+  expect tab.value("Name") == link.first_chars(30)
 }
 
 test "keys in the link's box leave the draft alone, and Tab leads out of it" {
