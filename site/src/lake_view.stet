@@ -12,6 +12,8 @@ import ./workshop
 // A larger canvas would look no sharper, and would slow the frames.
 const most_pixels = 1600
 
+var was_restored = false
+
 live scene = if game.shows_workshop { draft_scene() } else { game_scene() }
 live shows_win = game.has_won() and not game.shows_workshop
 
@@ -71,10 +73,13 @@ fn point_under(event: PointerEvent) -> Point {
 fn animate(canvas: HTMLCanvasElement) {
   var painter = Painter.on(canvas) else return
   var won_at: F64? = none, still: Scene? = none
+  painter.on_restored(() => @was_restored = true)
   loop {
     seconds = (await Window.next_frame()) / 1000.0
     won_at = if @shows_win { won_at else seconds } else { none }
-    was_wiped = resize(canvas, pixels_across(canvas))
+    was_wiped = resize(canvas, pixels_across(canvas)) or @was_restored
+    if @was_restored { painter.recover() }
+    @was_restored = false
     if not Window.matches_media("(prefers-reduced-motion: reduce)") {
       painter.paint(@scene, seconds, won_at.map(start => seconds - start))
       still = none

@@ -11,13 +11,21 @@ const shore_size = 1080
 // The color's parts and the opacity each run from 0 to 1.
 data Pixel { color: Vec3<F64> = vec3(0.0, 0.0, 0.0), opacity: F64 = 0.0 }
 
+// The browser may wipe any canvas, so the pixels are kept beside it.
+pub type Picture { pub readonly canvas: OffscreenCanvas, pixels: ImageData }
+
+pub fn Picture.redraw(self) {
+  pen = @canvas.get_context("2d") else panic("this canvas has only a 2D context")
+  pen.put_image_data(@pixels, 0, 0)
+}
+
 const lumps = Noise { grid_spacing: 48.0, kind: :tiled(8), octaves: 4, gain: 0.62 }
 const veins = Noise { grid_spacing: 32.0, kind: :tiled(12), octaves: 3, seed: 1 }
 const boulders = CellularNoise { grid_spacing: 34.0, seed: 2 }
 const crags = Noise { grid_spacing: 46.0, octaves: 4, gain: 0.55, seed: 3 }
 
 // A tile of dark crust that repeats without a seam. Its veins let the heat beneath show through.
-pub fn crust_tile() -> OffscreenCanvas {
+pub fn crust_tile() -> Picture {
   heights = sample_square(tile_size, (x, y) => lumps.sample(x, y))
   picture(tile_size, (x, y) => {
     height = heights[y * tile_size + x]
@@ -32,7 +40,7 @@ pub fn crust_tile() -> OffscreenCanvas {
 }
 
 // The ring of boulders around the lake, lit from within. It leaves all of the lake uncovered.
-pub fn shore() -> OffscreenCanvas {
+pub fn shore() -> Picture {
   heights = sample_square(shore_size, (x, y) => shore_height(vec2(x, y) - extent))
   picture(shore_size, (x, y) => {
     point = vec2(F64(x), F64(y)) - extent
@@ -68,7 +76,7 @@ fn sample_square(size: Int, height_at: fn(F64, F64) -> F64) -> List<F64> {
   List.filled_by(size * size, at => height_at(F64(at % size), F64(at / size)))
 }
 
-fn picture(size: Int, pixel_at: fn(Int, Int) -> Pixel) -> OffscreenCanvas {
+fn picture(size: Int, pixel_at: fn(Int, Int) -> Pixel) -> Picture {
   var bytes = List<u8>()
   for y in 0..size {
     for x in 0..size {
@@ -79,8 +87,5 @@ fn picture(size: Int, pixel_at: fn(Int, Int) -> Pixel) -> OffscreenCanvas {
     }
   }
 
-  canvas = OffscreenCanvas(size, size)
-  pen = canvas.get_context("2d") else panic("a new canvas has a 2D context")
-  pen.put_image_data(ImageData(bytes, size, size), 0, 0)
-  canvas
+  Picture { canvas: OffscreenCanvas(size, size), pixels: ImageData(bytes, size, size) }
 }

@@ -11,7 +11,7 @@ import ./flare
 import ./flaws
 import ./lava
 import ./shapes { Pen, clear, extent, resize }
-import ./rock
+import ./rock { Picture }
 import ./ruler
 import ./vents
 
@@ -31,8 +31,9 @@ pub type Painter {
   pen: Pen,
   bed: Pen,
   bed_shows: Bed? = none,
+  tile: Picture,
   rock: CanvasPattern,
-  shore: OffscreenCanvas,
+  shore: Picture,
 }
 
 data Bed { plates: List<Plate>, heat: F64, size: Int }
@@ -41,12 +42,28 @@ data Bed { plates: List<Plate>, heat: F64, size: Int }
 pub fn Painter.on(canvas: HTMLCanvasElement) -> Painter? {
   pen = try canvas.get_context("2d")
   bed = try document.create_element("canvas").get_context("2d")
-  Painter {
-    pen,
-    bed,
-    rock: try bed.create_pattern(rock.crust_tile(), "repeat"),
-    shore: rock.shore(),
-  }
+  (tile, shore) = (rock.crust_tile(), rock.shore())
+  Painter { pen, bed, tile, shore, rock: try lay_rock(bed, tile, shore) }
+}
+
+// A browser that restarts its graphics wipes every canvas, and gives them back one at a time.
+pub fn Painter.on_restored(self, handler: later nonblocking fn()) {
+  for canvas in [@pen.canvas, @bed.canvas] { canvas.on_contextrestored(_ => handler()) }
+  for canvas in [@tile.canvas, @shore.canvas] { canvas.on_contextrestored(_ => handler()) }
+}
+
+// Replaces all that the painter keeps from one frame to the next.
+pub fn Painter.recover(edit self) {
+  // Chromium shades a canvas that it has given back a little differently, until that's resized.
+  resize(@bed.canvas, 1)
+  @bed_shows = none
+  @rock = lay_rock(@bed, @tile, @shore) else return
+}
+
+fn lay_rock(bed: Pen, tile: Picture, shore: Picture) -> CanvasPattern? {
+  tile.redraw()
+  shore.redraw()
+  bed.create_pattern(tile.canvas, "repeat")
 }
 
 fn Painter.make_bed(edit self, wanted: Bed) {
@@ -54,7 +71,7 @@ fn Painter.make_bed(edit self, wanted: Bed) {
   resize(@bed.canvas, wanted.size)
   clear(@bed)
   lava.paint_plates(@bed, wanted.plates, @rock, wanted.heat)
-  @bed.draw_image(@shore, -extent, -extent, 2.0 * extent, 2.0 * extent)
+  @bed.draw_image(@shore.canvas, -extent, -extent, 2.0 * extent, 2.0 * extent)
   @bed_shows = wanted
 }
 
