@@ -429,7 +429,7 @@ dialog {
 .played li { margin: 0 }
 .played .lake { width: 100% }
 
-/* On a tall screen, the lake goes between its name and its story. */
+/* On a tall screen, the lake goes between its name and its story. scrolling.stet has this query too. */
 @media (max-aspect-ratio: 11 / 10), (max-width: 38rem) {
   .game {
     --lake: min(106vw, 66dvh);

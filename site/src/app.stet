@@ -37,7 +37,7 @@ view Page() {
       <Help/>
     </header>
     <Heading/>
-    <div class="stage"><LakeView/></div>
+    <div id="stage" class="stage"><LakeView/></div>
     if game.shows_workshop {
       <Workbench/>
     } else {

@@ -11,6 +11,7 @@ import ./lake_id { LakeId }
 import ./lakes { LakeNumber }
 import ./logbook { Attempt, Logbook }
 import ./maker { Lake }
+import ./scrolling
 import ./sliding { slide }
 import ./upwellings { Upwellings }
 
@@ -147,12 +148,12 @@ pub fn open_workshop() {
   cancel_drag()
   @has_unread_link = false
   @shows_workshop = true
-
-  // On a phone, this also brings the lake back into view.
   Window.focus("heading")
+  scrolling.settle()
 }
 
 pub fn open(next: LakeId) {
+  if @shows_workshop or next != @showing { scrolling.settle() }
   @shows_workshop = false
   if next == @showing { return }
   @has_unread_link = not next.can_open()
