@@ -117,7 +117,7 @@ class Tab {
     await this.waitForPaint()
   }
 
-  // The rows of pixels in a box on the page, or else in the whole window.
+  // The pixels in a box on the page, or else in the whole window.
   async picture(box) {
     const clip = box && { ...box, scale: 1 }
     const { data } = await this.send("Page.captureScreenshot", { clip })

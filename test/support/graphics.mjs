@@ -52,10 +52,14 @@ export const lakePicture = tab => patch(tab, [0, 0], 500)
 // compares the average color of each square of 8 by 8 pixels.
 export function looksSame(one, other) {
   const drifts = new Map()
-  one.forEach((row, y) => row.forEach((pixel, x) => pixel.forEach((value, part) => {
-    const key = `${x >> 3} ${y >> 3} ${part}`
-    drifts.set(key, (drifts.get(key) ?? 0) + (value - other[y][x][part]) / 64)
-  })))
+  for (let y = 0; y < one.height; y++) {
+    for (let x = 0; x < one.width; x++) {
+      one.at(x, y).forEach((value, part) => {
+        const key = `${x >> 3} ${y >> 3} ${part}`
+        drifts.set(key, (drifts.get(key) ?? 0) + (value - other.at(x, y)[part]) / 64)
+      })
+    }
+  }
 
   return [...drifts.values()].every(drift => Math.abs(drift) <= 4)
 }

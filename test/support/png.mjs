@@ -1,7 +1,7 @@
 // Reads the pictures that Chromium takes, which have 8 bits to a color and aren't interlaced.
 import { inflateSync } from "node:zlib"
 
-// Returns the rows, in which each pixel is [red, green, blue].
+// Returns its `width`, its `height`, and `at(x, y)`, which gives [red, green, blue].
 export function decode(png) {
   const width = png.readUInt32BE(16), height = png.readUInt32BE(20), depth = png[25] == 6 ? 4 : 3
   const chunks = []
@@ -11,16 +11,15 @@ export function decode(png) {
   }
 
   const bytes = inflateSync(Buffer.concat(chunks)), stride = 1 + width * depth
-  let above = []
-  return Array.from({ length: height }, (_, y) => {
-    const filter = bytes[y * stride], row = bytes.subarray(y * stride + 1, (y + 1) * stride)
-    for (let i = 0; i < row.length; i++) {
-      row[i] += predict(filter, row[i - depth] ?? 0, above[i] ?? 0, above[i - depth] ?? 0)
+  const byte = (i, y) => i < 0 || y < 0 ? 0 : bytes[y * stride + 1 + i]
+  for (let y = 0; y < height; y++) {
+    for (let i = 0; i < width * depth; i++) {
+      bytes[y * stride + 1 + i] +=
+        predict(bytes[y * stride], byte(i - depth, y), byte(i, y - 1), byte(i - depth, y - 1))
     }
+  }
 
-    above = row
-    return Array.from({ length: width }, (_, x) => [0, 1, 2].map(part => row[x * depth + part]))
-  })
+  return { width, height, at: (x, y) => [0, 1, 2].map(part => byte(x * depth + part, y)) }
 }
 
 function predict(filter, left, up, corner) {
