@@ -475,3 +475,23 @@ dialog {
   .played { padding-inline: 0.5rem }
   .played header { padding-inline: 0.4rem }
 }
+
+/* Stet's look exempts a button that's on from forced colors, so ours have to give way by hand. */
+@media (forced-colors: active) {
+  button:is([aria-pressed="true"], [aria-current="true"]) {
+    border-color: ButtonText !important;
+    outline-color: CanvasText;
+    background: Highlight !important;
+    box-shadow: none !important;
+    color: HighlightText !important;
+  }
+
+  /* The theme has a color for these, which is too faint if it's faded as well. */
+  button:disabled {
+    border-style: dashed !important;
+    opacity: 1;
+  }
+
+  /* Without its glow, this would have no edge. */
+  .lakes .mark-unaided { border: 4px double }
+}
