@@ -184,6 +184,60 @@ test "an address that names no lake doesn't lead back to one that was removed fr
   expect tab.address() == "/?lake=3"
 }
 
+fn has_made_lake_button(tab: BrowserTab) -> Bool {
+  tab.is_visible(css(`[aria-label="By hand"] .lake`))
+}
+
+test "a lake that's removed from the workshop has no button there, and lake 1 takes its place" {
+  set_time_limit(180s)
+  ash = made("Ash")
+  tab = open_draft(triangle(), name: "Ash")
+  tab.visit("/?lake=3")
+  drag(tab, start_of(3, 1), start_of(3, 1) + 20.0)
+  tab.click("Make a lake")
+  tab.click("Play it")
+  make_move(tab, ash)
+  tab.click("Make a lake")
+  expect has_made_lake_button(tab)
+  remove_from_list(tab, remove_ash)
+  expect tab.address() == "/?workshop" and not has_made_lake_button(tab)
+  expect saved_draft(tab) == Draft { name: "Ash", pattern: triangle() }
+  other = open_address("/")
+  expect other.address() == "/?lake=1" and not other.is_visible(css(".notice"))
+  other.visit("/?lake=1000")
+  expect other.address() == "/?lake=1" and other.has_text(css(".notice"), "link couldn't be read")
+  other.visit("/?lake=3")
+  expect has_upwelling(other, start_of(3, 1) + 20.0)
+  other.visit(link_to(ash))
+  expect is_at_start(other, ash)
+
+  // Play it makes it the last lake played again, as it would any other.
+  tab.click("Play it")
+  expect tab.address() == link_to(ash) and is_at_start(tab, ash)
+  tab.visit("/")
+  expect tab.address() == link_to(ash)
+}
+
+test "removing a lake from a fresh workshop only changes the last lake played if it was that one" {
+  set_time_limit(180s)
+  tab = open_lake(1)
+  for last in [1, 3] {
+    tab.visit(link_to(made("Ash")))
+    make_move(tab, made("Ash"))
+    if last == 3 {
+      tab.visit("/?lake=3")
+      drag(tab, start_of(3, 1), start_of(3, 1) + 20.0)
+    }
+
+    tab.visit("/?workshop")
+    remove_from_list(tab, remove_ash)
+    tab.visit("/")
+    expect tab.address() == "/?lake={last}"
+  }
+
+  expect has_upwelling(tab, start_of(3, 1) + 20.0)
+}
+
 test "lakes of one name are removed by keyboard on a small phone, and a wild one can't be" {
   set_time_limit(180s)
   tab = open_lake(412)
