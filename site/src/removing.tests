@@ -238,6 +238,40 @@ test "removing a lake from a fresh workshop only changes the last lake played if
   expect has_upwelling(tab, start_of(3, 1) + 20.0)
 }
 
+test "wherever a lake is removed from, only its link leads back to it, unless it was showing" {
+  set_time_limit(400s)
+  (ash, basalt, three) = (made("Ash"), made("Basalt"), LakeId.numbered(3))
+  (tab, watcher) = (open_lake(1), open_address(link_to(ash)))
+  watcher.click("Make a lake")
+  for last in [ash, three] {
+    var book = Logbook()
+    for id in [three, ash, basalt, last] {
+      book.write(id, lake_of(id), Attempt { upwellings: lake_of(id).start, was_helped: true })
+    }
+
+    for (opened, is_covered) in [(ash, false), (ash, true), (basalt, false), (basalt, true)] {
+      tab.store(:local, "logbook", json.encode(book))
+      tab.visit(link_to(opened))
+      if is_covered { tab.click("Make a lake") }
+      expect has_made_lake_button(watcher)
+      remove_from_list(tab, remove_ash)
+      expect has_made_lake_button(tab) == (opened != ash or not is_covered)
+      expect not has_made_lake_button(watcher)
+
+      // Nothing else that's saved has changed.
+      home: LakeId = if last != ash { last } else if is_covered { :numbered(1) } else { opened }
+      var expected = copy book
+      expected.remove(code_for("Ash"))
+      expected.visit(home)
+      expect Logbook.read(tab.stored(:local, "logbook") else "") == expected
+      tab.visit("/")
+      expect tab.address() == link_to(home)
+      tab.visit("/?workshop")
+      expect has_made_lake_button(tab) == (home == basalt)
+    }
+  }
+}
+
 test "lakes of one name are removed by keyboard on a small phone, and a wild one can't be" {
   set_time_limit(180s)
   tab = open_lake(412)
