@@ -36,6 +36,10 @@ pub live lake = @showing.lake() else panic("only a fair lake is opened")
 // The workshop covers the lake, which stays as it was left.
 pub var shows_workshop = @arrival == :workshop
 
+// The lake that's showing, or that the workshop can go back to.
+pub live at_hand: LakeId? =
+  if @shows_workshop and @book.is_removed(@showing) { none } else { @showing }
+
 // This lasts until the player moves or goes elsewhere.
 pub var has_unread_link = @arrival == :unreadable
 
@@ -154,8 +158,9 @@ pub fn open_workshop() {
 
 pub fn open(next: LakeId) {
   if @shows_workshop or next != @showing { scrolling.settle() }
+  was_at_hand = next == @at_hand
   @shows_workshop = false
-  if next == @showing { return }
+  if was_at_hand { return }
   @has_unread_link = not next.can_open()
   if @has_unread_link { return }
   if @history.can_undo() {
@@ -197,12 +202,13 @@ fn catch_up() {
 }
 
 pub fn remove_lake(code: Str) {
-  (id, shown) = (LakeId.made(code), @showing)
+  id = LakeId.made(code)
+  successor: LakeId = if @shows_workshop { :numbered(1) } else { @showing }
   change_book(it => {
     it.remove(code)
 
-    // An address that names no lake mustn't lead back to it from another.
-    if it.last_lake == id { it.visit(shown) }
+    // An address that names no lake mustn't lead back to it, unless it's showing.
+    if it.last_lake == id { it.visit(successor) }
   })
 
   if id == @showing { resume() }

@@ -29,7 +29,7 @@ pub view LakePicker() {
     </div>
     <div role="group" aria-label="By hand">
       <span>"By hand"</span>
-      if game.showing is :made(_) { <LakeButton id={game.showing}/> }
+      if game.at_hand is some(:made(_)) { <LakeButton id={game.showing}/> }
       <button class="wander" aria-current={game.shows_workshop} on.click={game.open_workshop()}>
         "Make a lake"
       </button>
