@@ -8,6 +8,7 @@ It's written in Stet, whose pages are experimental. It has only been tried in Ch
 
     stet run --watch    # serves it at http://127.0.0.1:8080, and needs Node 22.15 or later
     stet test           # runs the tests, some of them in Chromium
+    stet test --scripts # also restarts Chromium's graphics, and measures contrast
     stet prove          # proves the claims
     stet release        # writes the site to site/dist
 
@@ -17,25 +18,27 @@ It's written in Stet, whose pages are experimental. It has only been tried in Ch
 - Blank sketch is no clue, so extra cracks and junctions never stop a win.
 - An upwelling that's ringed with rock is anchored in one of yesterday's places. Most lakes start with one or more.
 - **Guides** draws the reflections or circles that you could draw yourself from what's showing. **Hint** anchors one more upwelling.
-- By keyboard, N chooses an upwelling and the arrows move it, farther with Shift. The ? button lists the other keys.
+- By keyboard, N chooses an upwelling and the arrows move it, farther with Shift. The ? button lists the other keys. The letter keys need a Latin layout.
+- On a tall screen, going to a lake brings its name and the whole of it into view. On a wide one, choosing a lake doesn't scroll the page. Large text on a narrow screen may cut buttons off.
+- In a high-contrast theme, a button is filled if it's on or is the lake that's showing, and dashed if it's disabled.
 - An address that names no lake opens the one that you last played, and then names it. If it was meant to name one, as `/?lake=1000` or a made lake's damaged address was, a notice beside the story says that the link couldn't be read, until you move or go elsewhere.
 - The browser remembers how you left each lake, and your best result there. A hint counts until the lake is won, even if you undo it or go on in another tab. Winning without hints after Play again earns the full mark.
 - **Played lakes** lists each made or wild lake in which you've made a move or earned a mark, even if the move was taken back or its layout was dropped, unless you've removed it since. Under each heading, those without a mark come first. Wild lakes go by number, and made ones by name, whatever its case and accents. Under a made lake's name are its number of upwellings and its kind of sketch.
 - **Remove** takes a made lake off that list, in every tab, once you've confirmed it. The lake goes back to its start with nothing to undo, and goes on showing if it was. Its link and Play it still open it, and only a move there lists it again.
-- A removed lake keeps its mark, and a hint that was taken there still counts until it's won, as after Reset. If it was the last lake played, the one that's showing takes its place.
+- A removed lake keeps its mark, and a hint that was taken there still counts until it's won, as after Reset. If it was the last lake played, the one that's showing takes its place, or lake 1 if the workshop is showing. The workshop has no button for a removed lake.
 - A made lake plays by all the rules of a numbered one. Its story, like a wild lake's, says what to do with its kind of sketch.
-- Each lake keeps its own Undo until the page is reloaded or closed. Play again can't be undone. The button of the lake that's showing changes nothing.
+- Each lake keeps its own Undo until the page is reloaded or closed. Undo goes back 1,000 steps, here and in the workshop. Play again can't be undone. The button of the lake that's showing changes nothing.
 - If some saved progress can't be read, only that is dropped: one lake's layout, one mark, one removal, or which lake was the last. A lake whose layout is dropped starts afresh, owes no hint and keeps its mark. One whose removal is dropped may be listed again. A notice beside the story says so until your next move, even after a reload, and the damaged text stays in the browser, under `logbook.unread`.
 - A layout that can be read but doesn't fit its lake is dropped in the same way, when that lake is next shown.
 - Tabs that show the same lake follow each other's moves. A move or a removal in one tab clears that lake's Undo in the rest, whether or not they're showing it. If the browser had frozen a tab meanwhile, your first move there is dropped while it catches up, and it says so.
 
 ## Making a lake
 
-- **Make a lake** opens the workshop, at `/?workshop`. There's one draft, which the browser keeps and all its tabs share. Nothing there wins, earns a mark or counts as the last lake played.
+- **Make a lake** opens the workshop, at `/?workshop`. The workshop's address takes no other tags. There's one draft, which the browser keeps and all its tabs share. Nothing there wins, earns a mark or counts as the last lake played.
 - A draft has 2 to 12 upwellings, anchored or loose, which keep to the same limits as in play. Its sketch shows the cracks, under up to three clouds that are centered on the lake, or only the junctions. Choosing junctions removes the clouds.
-- Drag an upwelling, its plate or a cloud. By keyboard, N chooses one, and the arrows move it by 1 unit, or by 20 with Shift. The ? button lists the other keys.
-- Its name has up to 30 characters, counted as Unicode code points, and is kept letter for letter. Control characters are left out, and a blank name is "Unnamed Lake".
-- **Undo** takes back each change to the pattern, and **New draft** too, until the page is reloaded or another tab changes the pattern. It leaves the name alone, apart from bringing back one that New draft cleared.
+- Drag an upwelling, its plate or a cloud. By keyboard, N chooses one, and the arrows move it by 1 unit, or by 20 with Shift. The ? button lists the other keys. Keys that are pressed in Name or in the link's box belong to that box.
+- Its name has up to 30 characters, counted as Unicode code points, and is kept letter for letter. A name keeps its first 30 characters, wherever the extra ones were typed. Control characters are left out, and a blank name is "Unnamed Lake".
+- **Undo** takes back each change to the pattern, and **New draft** too, until the page is reloaded or another tab changes the pattern. It leaves the name alone, apart from bringing back one that New draft cleared. A name that's typed after New draft stays, even if New draft is undone.
 - A draft is fair if no crack or stroke is under 60 units, rings are at least 60 apart and upwellings 160, every plate has a clue on its edge, one upwelling or more is loose, and the page finds a start that doesn't already win. Each reason that it isn't has a number, which marks its place on the lake. Only a fair draft can be sent or played.
 - On a tall screen, the first reason is right under the lake, and any others are below the pattern's buttons, which stay where they are as reasons come and go.
 - A crack's length is worked out from ends that are rounded inward by under 0.03 units, so one of exactly 60 may be called too short. Four cracks that meet exactly are one junction, with no short crack between them.
@@ -56,6 +59,9 @@ Several rules share these gaps:
 - Proved: the border of two plates runs just where no other upwelling is nearer, and every point of it is equally far from both. That's why neighbors are mirror images. It's worked out from shore to shore, in steps of under 0.03 units.
 - Proved: upwellings stay within 430 units of the center and at least 44 apart. In play, neither a drag nor a hint moves an anchored one.
 - Only tested: turning those borders into outlines, cracks and junctions, which uses floating point. The outlines are compared with the proved owner all over the lake, for generated layouts.
+
+**What's painted is the lake as it stands, whenever the browser can draw.**
+- Only tested, by crashing Chromium's GPU process: the lake and the draft come back by themselves, with their rock and shore, and a move can still be undone. That's tried during a drag, a resize, a change of lake and another restart, in a hidden tab, and as the browser gives up on its GPU. The page relies on the browser to say when a canvas is back.
 
 **A win depends on matching the visible clues, wherever the upwellings sit.**
 - Proved: a sketch is matched just when one crack passes within 20 units of both ends of each stroke, and a junction lies within 20 units of each ring's center. The verdict depends only on the cracks and junctions.
@@ -87,6 +93,9 @@ Several rules share these gaps:
 **Making or playing one lake never changes your progress on another.**
 - Proved: saving a move changes no other lake's layout or mark, whether it's numbered or made.
 - Only tested: that the workshop saves nothing but the draft, and that a tab never saves or undoes over a pattern that it hasn't seen.
+
+**Keys that are pressed in a text box never change the draft's pattern.**
+- Only tested, with each of the workshop's shortcuts and the usual editing keys, in every box that it has. In the link's box, they change neither the name nor the link.
 
 **Only a win earns a mark, and playing never lowers one.**
 - Proved: saving a layout that matches the sketch marks that lake. No other change to the logbook touches a mark, and none lowers one.
@@ -121,6 +130,7 @@ Several rules share these gaps:
 - Proved: no change to the logbook but a move puts a lake on the list, and a move lists only its own lake. Damage to the saved removal can list it again, and so can an earlier version of the page.
 - Proved: the page's action for removing a lake only runs after you've answered a question with yes.
 - Only tested: that the question and the button are about the same lake, that the draft is left alone, that a removal outlasts a reload, and that every tab follows it and clears that lake's Undo. So is removing by mouse, touch and keyboard at 320 pixels.
+- Only tested: which lake takes its place as the last one played, and that no tab's workshop has a button for it.
 
 **Hints finish a lake.**
 - Proved: a hint that's given anchors one loose upwelling in one of yesterday's places, and moves no other.
@@ -131,11 +141,11 @@ Several rules share these gaps:
 - Only tested, with a fake speaker: that function asks for none while Sound is off, and a win gets its chord while it's on.
 - The check stops at what the page decides to play. No test listens to speaker.stet, which hands each note to the browser. A chime or chord that has begun rings out, for under 3 seconds.
 
-The guides and the controls are only tested, the guides on all 999 lakes once they're matched.
+The guides and the controls are only tested, the guides on all 999 lakes once they're matched. So is what's in view after going to a lake, and that every button has a contrast of 4.5 to 1 in the light and dark high-contrast themes that Chromium emulates.
 
 ## The code
 
-It's all in site/src.
+It's all in site/src. The scripts in test/ drive the built site in Chromium, for what a page test can't do.
 
 | Files | What they do |
 |-|-|
@@ -145,7 +155,7 @@ It's all in site/src.
 | lake_id, address | Name a numbered or made lake, and read an address |
 | sliding, hints, guides, logbook, salvage | Hold the other rules |
 | game, workshop | Hold the state, and the moves that change it |
-| app, lake_view, panel, toolbar, lake_picker, workbench, sending, help, keys, sound, speaker | Are the page and its controls |
+| app, lake_view, panel, toolbar, lake_picker, workbench, sending, help, keys, scrolling, sound, speaker | Are the page and its controls |
 | paint/ | Paints the canvas |
 
 The page uses Stet's look, icons, dialog, tooltips, shortcuts, extra/undo and extra/perlin. It leaves out extra/gestures, which pans and zooms a whole picture, since here a drag moves one piece. It leaves out menus and extra/data_table for the played lakes, which are buttons in a fixed order, with no columns to sort. It leaves out toasts, since a notice belongs beside the lake's story until the next move.
