@@ -37,8 +37,11 @@ pub live lake = @showing.lake() else panic("only a fair lake is opened")
 pub var shows_workshop = @arrival == :workshop
 
 // The lake that's showing, or that the workshop can go back to.
-pub live at_hand: LakeId? =
-  if @shows_workshop and @book.is_removed(@showing) { none } else { @showing }
+pub live at_hand: LakeId? = if @shows_workshop and @book.is_removed(@showing) {
+  none
+} else {
+  @showing
+}
 
 // This lasts until the player moves or goes elsewhere.
 pub var has_unread_link = @arrival == :unreadable
