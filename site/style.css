@@ -438,6 +438,7 @@ dialog {
   }
 
   .game > header { padding-block: 0.5rem 0.25rem }
+  .heading { scroll-margin-top: 0.75rem }
   .heading h2 { font-size: 1.75rem }
 
   .stage {

@@ -1,5 +1,5 @@
 // What's in view after going to a lake.
-import test_tabs { BrowserTab, css }
+import test_tabs { BoundingBox, BrowserTab, css }
 import ./browsing { heading, open_draft, open_lake }
 import ./helpers { made, triangle }
 
@@ -36,6 +36,23 @@ test "on a phone, the lake that's chosen comes into view with its name" {
     for button in buttons { tab.tap(button) }
     expect heading(tab)[1] == name and shows_name_and_lake(tab, 640)
   }
+}
+
+test "a double press on a lake doesn't take the hint that scrolls under it" {
+  (tab, nine) = (open_lake(1), css("button.lake", text: "9"))
+  tab.resize(320, 640)
+  scroll_to_bottom(tab)
+  button = tab.bounding_box(nine)
+  tab.double_click(nine)
+  hint = tab.bounding_box("Hint")
+  expect hint.overlaps(BoundingBox {
+    x: button.x + 20.0,
+    y: button.y + 20.0,
+    width: 1.0,
+    height: 1.0,
+  })
+
+  expect tab.address() == "/?lake=9" and tab.is_disabled("Undo")
 }
 
 test "on a wide screen, Random lake stays under the mouse" {
