@@ -32,6 +32,10 @@ pub fn open_draft(pattern: Pattern, name: Str = "") -> BrowserTab {
   tab
 }
 
+pub fn saved_book(tab: BrowserTab) -> Logbook {
+  Logbook.read(tab.stored(:local, "logbook") else "\{}")
+}
+
 pub fn saved_draft(tab: BrowserTab) -> Draft {
   json.decode<Draft>(tab.stored(:local, "draft") else "")
 }
@@ -117,9 +121,19 @@ pub fn drag_loose(tab: BrowserTab, id: LakeId, places: [Point]) {
   }
 }
 
+pub fn press_each(tab: BrowserTab, keys: Str) {
+  for key in keys.words() { tab.press(key) }
+}
+
+pub fn lake_button(number: Int) -> Text { css("button.lake", text: "{number}") }
+
 pub fn heading(tab: BrowserTab) -> List<Text> { tab.texts(css(".heading > *")) }
 
 pub fn tally(tab: BrowserTab) -> Text { tab.texts(css(".tally p")).join("") }
+
+pub fn tells_of_link(tab: BrowserTab) -> Bool {
+  tab.has_text(css(".story"), "link couldn't be read")
+}
 
 pub fn is_won(tab: BrowserTab) -> Bool { tab.is_visible("Just like yesterday") }
 

@@ -1,6 +1,7 @@
 import test_tabs { BrowserTab, css }
 import ./browsing {
-  drag, has_upwelling, hold, home_of, is_won, open_draft, open_lake, saved_draft, start_of,
+  drag, has_upwelling, hold, home_of, is_won, open_draft, open_lake, press_each, saved_draft,
+  start_of,
 }
 import ./helpers { anchor, loose, pattern_of, triangle }
 
@@ -96,10 +97,6 @@ test "a run of nudges is saved to its end, and so is undoing it" {
   for key in ["n", "shift+down", "ctrl+z"] { tab.press(key) }
   tab.reload()
   expect has_upwelling(tab, nudged)
-}
-
-fn press_each(tab: BrowserTab, keys: Str) {
-  for key in keys.words() { tab.press(key) }
 }
 
 test "a draft can be changed in every way by keys alone" {

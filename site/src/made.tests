@@ -1,10 +1,10 @@
 // Playing a made lake from its address.
 import json
-import test_tabs { BrowserTab, css }
+import test_tabs { css }
 import vectors { vec2 }
 import ./browsing {
   drag, drag_loose, has_upwelling, heading, home_of, is_won, link_to, open_address, open_lake,
-  open_saved, start_of, tally,
+  open_saved, start_of, tally, tells_of_link,
 }
 import ./helpers { fullest, lake_of, made, triangle }
 import ./lake_id { LakeId }
@@ -12,8 +12,6 @@ import ./lake_id { LakeId }
 with test_tabs
 
 const homes = [vec2(-180.0, 100.0), vec2(180.0, 100.0)]
-
-fn tells_of_link(tab: BrowserTab) -> Bool { tab.has_text(css(".story"), "link couldn't be read") }
 
 test "two browsers get the same lake from a link, and a win marks it" {
   set_time_limit(120s)

@@ -340,3 +340,16 @@ test "the keyboard keeps its place in a long list" {
 
   expect tab.texts(css(".made bdi")) == names[..400] + names[401..499]
 }
+
+test "a hint still counts against a lake that's removed from the workshop and then made again" {
+  set_time_limit(120s)
+  tab = open_address(link_to(made("Ash")))
+  tab.click("Hint")
+  tab.click("Make a lake")
+  remove_from_list(tab, remove_ash)
+  tab.type("Name", "Ash")
+  tab.click("Play it")
+  expect is_at_start(tab, made("Ash"))
+  drag_loose(tab, made("Ash"), homes)
+  expect is_won(tab) and tab.is_visible("Made lake, Ash, matched with hints")
+}

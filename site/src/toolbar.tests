@@ -1,6 +1,6 @@
 import test_tabs { css }
 import vectors { vec2 }
-import ./browsing { drag, has_upwelling, home_of, is_won, open_lake, start_of, tally }
+import ./browsing { drag, has_upwelling, home_of, is_won, lake_button, open_lake, start_of, tally }
 
 with test_tabs
 
@@ -134,4 +134,19 @@ test "a double click on the last hint doesn't skip the win" {
   tab = open_lake(1)
   tab.double_click("Hint")
   expect is_won(tab)
+}
+
+test "Guides stays on until a reload, and its advice suits each lake" {
+  set_time_limit(120s)
+  tab = open_lake(3)
+  tab.click("Guides")
+  tab.click(lake_button(10))
+  expect tab.attribute("Guides", "aria-pressed") == "true"
+  expect tab.has_text(css(".advice"), "violet circle")
+  tab.click("Make a lake")
+  tab.click(lake_button(3))
+  expect tab.attribute("Guides", "aria-pressed") == "true"
+  expect tab.has_text(css(".advice"), "reflections")
+  tab.reload()
+  expect tab.attribute("Guides", "aria-pressed") == "false" and not tab.is_visible(css(".advice"))
 }

@@ -3,10 +3,10 @@ import json
 import random { Rng }
 import test_tabs { BrowserTab, css }
 import vectors { vec2 }
-import ./browsing { drag, is_won, open_lake }
+import ./browsing { drag, is_won, open_lake, saved_book }
 import ./geometry { Point }
 import ./lakes { LakeNumber }
-import ./logbook { Attempt, Logbook }
+import ./logbook { Attempt }
 import ./sliding { slide }
 import ./upwellings { Upwellings }
 
@@ -30,8 +30,6 @@ fn draw_step(edit rng: Rng) -> Step {
 fn draw_offset(edit rng: Rng) -> Point {
   vec2(F64(rng.between(-30, 30)), F64(rng.between(-30, 30)))
 }
-
-fn saved_book(tab: BrowserTab) -> Logbook { Logbook.read(tab.stored(:local, "logbook") else "\{}") }
 
 // The layouts of lakes 1 to 3. A claim in game.stet ties them to what the tab shows.
 fn saved_layouts(tab: BrowserTab) -> List<Upwellings> {

@@ -3,7 +3,7 @@ import test_tabs { BrowserTab, css }
 import vectors { vec2 }
 import ./browsing {
   drag, has_upwelling, heading, hold, home_of, is_won, open_address, open_draft, open_lake,
-  saved_draft, start_of, swipe, touch,
+  press_each, saved_draft, start_of, swipe, touch,
 }
 import ./helpers { anchor, fullest, loose, pattern_of, triangle }
 
@@ -61,6 +61,21 @@ test "a name stops at 30 characters, and Undo leaves it alone" {
   expect tab.value("Name") == "🌋".repeat(30)
   tab.click("Undo")
   expect saved_draft(tab) == Draft { name: "🌋".repeat(30), pattern: triangle() }
+}
+
+test "a name that's typed after New draft outlasts its Undo, and keeps its first 30 characters" {
+  set_time_limit(120s)
+  tab = open_address("/?workshop")
+  tab.type("Name", "Ash")
+  for button in ["Add upwelling", "New draft"] { tab.click(button) }
+  tab.type("Name", "Basalt")
+  tab.click("Undo")
+  expect saved_draft(tab).pattern.upwellings.count() == 4
+  expect saved_draft(tab).name == "Basalt" and tab.is_enabled("Undo")
+  tab.type("Name", "The Great Lake of Fire and Ash")
+  press_each(tab, "home right right right right v e r y space")
+  expect tab.value("Name") == "The very Great Lake of Fire an"
+  expect saved_draft(tab).name == "The very Great Lake of Fire an"
 }
 
 test "the buttons stop at the limits" {
