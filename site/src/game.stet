@@ -1,6 +1,5 @@
 // The state of the game, and what the player can do to it.
 import router
-import storage
 import extra/undo
 import ./address { Destination }
 import ./crust { Crust }
@@ -11,6 +10,7 @@ import ./lake_id { LakeId }
 import ./lakes { LakeNumber }
 import ./logbook { Attempt, Logbook }
 import ./maker { Lake }
+import ./progress
 import ./scrolling
 import ./sliding { slide }
 import ./upwellings { Upwellings }
@@ -24,12 +24,9 @@ data Trail { history: undo.History<Upwellings>, end: Attempt }
 // What the logbook has for a lake. One that's removed at its start has the same attempt as before.
 data Standing { attempt: Attempt, is_removed: Bool }
 
-live slot = storage.slot("logbook", Logbook(), from_text: read_book, on.outside_change: catch_up())
-pub live book = @slot.value
-
 var arrival = destination_in_address()
 
-pub var showing: LakeId = if @arrival is :lake(id) { id } else { last_played() }
+pub var showing: LakeId = if @arrival is :lake(id) { id } else { progress.last_played() }
 pub live story = @showing.story()
 pub live lake = @showing.lake() else panic("only a fair lake is opened")
 
@@ -37,7 +34,7 @@ pub live lake = @showing.lake() else panic("only a fair lake is opened")
 pub var shows_workshop = @arrival == :workshop
 
 // The lake that's showing, or that the workshop can go back to.
-pub live at_hand: LakeId? = if @shows_workshop and @book.is_removed(@showing) {
+pub live at_hand: LakeId? = if @shows_workshop and progress.book.is_removed(@showing) {
   none
 } else {
   @showing
@@ -51,7 +48,7 @@ tested claim destination_in_address()
   == if @shows_workshop { Destination.workshop } else { :lake(@showing) }
 
 // Another tab may save this lake too, so `seen` is what this one last read or wrote.
-live saved = standing_in(@book, @showing, @lake)
+live saved = standing_in(progress.book, @showing, @lake)
 var seen = @saved
 
 // How often the upwellings have come from the logbook, and not from a move in this tab.
@@ -110,11 +107,6 @@ pub fn toggle_guides() {
 
 fn destination_in_address() -> Destination { address.destination(router.url, router.query("lake")) }
 
-// Only a logbook that was written by hand can name an unfair lake.
-fn last_played() -> LakeId {
-  if @book.last_lake.can_open() { @book.last_lake } else { :numbered(1) }
-}
-
 task keep_address_true {
   restart on @showing, @shows_workshop
 
@@ -123,32 +115,6 @@ task keep_address_true {
 
 fn standing_in(logbook: Logbook, id: LakeId, puzzle: Lake) -> Standing {
   Standing { attempt: logbook.resume(id, puzzle), is_removed: logbook.is_removed(id) }
-}
-
-fn read_book(text: Str) -> Logbook? { Logbook.read(text) }
-
-// Any save replaces the text, so one that's damaged is copied first.
-fn change_book<R: Owned>(make_change: pure fn(edit Logbook) -> R) -> R {
-  if Storage.get(:local, "logbook") is some(text) and Logbook.if_sound(text) is none {
-    keep_text_aside()
-  }
-
-  @slot.change(make_change)
-}
-
-fn keep_text_aside() {
-  _ = Storage.set(:local, "logbook.unread", Storage.get(:local, "logbook"))
-}
-
-// Making every lake would take seconds, so a layout is only held against its lake once that shows.
-task drop_misfit {
-  run while @book.has_misfit(@showing, @lake)
-  restart on @showing
-
-  // If there's been a loss already, the text that's kept for that has this layout in it too.
-  if not @book.has_lost_progress { keep_text_aside() }
-  (shown, puzzle) = (@showing, @lake)
-  change_book(it => it.drop_misfit(shown, puzzle))
 }
 
 pub fn open_workshop() {
@@ -170,7 +136,7 @@ pub fn open(next: LakeId) {
     @trails[@showing] = Trail { history: @history, end: @seen.attempt }
   }
 
-  change_book(it => it.visit(next))
+  progress.change(it => it.visit(next))
   forget_stale_trails()
   @showing = next
   resume()
@@ -179,7 +145,7 @@ pub fn open(next: LakeId) {
 
 // Undo mustn't lead back over what another tab has done.
 fn forget_stale_trails() {
-  @trails.retain((left, trail) => @book.has_saved(left, trail.end))
+  @trails.retain((left, trail) => progress.book.has_saved(left, trail.end))
 }
 
 fn resume() {
@@ -193,7 +159,7 @@ fn resume() {
 }
 
 // Follows another tab that has played or removed this lake, and clears the Undo of any such lake.
-fn catch_up() {
+pub fn catch_up() {
   forget_stale_trails()
   if @saved == @seen { return }
   resume()
@@ -207,7 +173,7 @@ fn catch_up() {
 pub fn remove_lake(code: Str) {
   id = LakeId.made(code)
   successor: LakeId = if @shows_workshop { :numbered(1) } else { @showing }
-  change_book(it => {
+  progress.change(it => {
     it.remove(code)
 
     // An address that names no lake mustn't lead back to it, unless it's showing.
@@ -332,7 +298,7 @@ fn save(is_hint: Bool = false) {
   attempt = Attempt { upwellings: @upwellings, was_helped: is_hint }
 
   // A tab that was frozen may have missed another's saves, and then it gives up its move.
-  was_written = change_book(it => {
+  was_written = progress.change(it => {
     is_current = standing_in(it, played, puzzle) == expected
     if is_current { it.write(played, puzzle, attempt) }
     is_current

@@ -4,6 +4,7 @@ import widgets/dialog
 import ./game
 import ./lake_id { LakeId }
 import ./lakes { LakeNumber, last_lake, named_lakes }
+import ./progress
 
 const chapters = ["Clear air", "Steam", "Junctions"]
 const lakes_per_chapter = 4
@@ -44,7 +45,7 @@ view PlayedLakes() {
 
   <button class="recall" aria-haspopup="dialog" on.click={@is_open = true}>"Played lakes"</button>
   if @is_open {
-    (codes, numbers) = (game.book.played_made_lakes(), game.book.played_wild_lakes())
+    (codes, numbers) = (progress.book.played_made_lakes(), progress.book.played_wild_lakes())
     <dialog.Dialog class="played" aria-label="Lakes you've played" on.close={@is_open = false}>
       <header>
         <h2>"Lakes you've played"</h2>
@@ -79,7 +80,7 @@ view PlayedLakes() {
 }
 
 view MadeLakeButton(id: LakeId, row: Int, on.open) {
-  live mark = game.book.mark(id)
+  live mark = progress.book.mark(id)
   live story = id.story()
 
   <button
@@ -116,7 +117,7 @@ view RemoveButton(code: Str, row: Int) {
     game.remove_lake(code)
 
     // The keyboard goes to the row that takes this one's place, or to the last.
-    count = game.book.played_made_lakes().size
+    count = progress.book.played_made_lakes().size
     if count > 0 { Window.focus("made-{min(row, count - 1)}") }
   }
 
@@ -131,7 +132,7 @@ view RemoveButton(code: Str, row: Int) {
 }
 
 view LakeButton(id: LakeId, on.open) {
-  live mark = game.book.mark(id)
+  live mark = progress.book.mark(id)
   live story = id.story()
   live title = "{@story.label}, {@story.name}, {@mark.label}"
 

@@ -1,5 +1,6 @@
 // The words beside the lake.
 import ./game
+import ./progress
 import ./workshop
 
 pub view Heading() {
@@ -42,7 +43,7 @@ pub view Story() {
     if game.has_unread_link {
       <p class="notice">"The link couldn't be read, so this is a different lake."</p>
     }
-    if game.book.has_lost_progress {
+    if progress.book.has_lost_progress {
       <p class="notice">"Some saved progress couldn't be read."</p>
     }
   </div>
