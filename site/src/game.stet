@@ -13,13 +13,11 @@ import ./maker { Lake }
 import ./progress
 import ./scrolling
 import ./sliding { slide }
+import ./trails
 import ./upwellings { Upwellings }
 
 // `offset` leads from the pointer to the upwelling, and `before` is what a canceled drag restores.
 data Drag { pointer: Int, index: Int, offset: Point, before: Upwellings }
-
-// The Undo steps of a lake that isn't showing, and the attempt that they lead back from.
-data Trail { history: undo.History<Upwellings>, end: Attempt }
 
 // What the logbook has for a lake. One that's removed at its start has the same attempt as before.
 data Standing { attempt: Attempt, is_removed: Bool }
@@ -62,8 +60,6 @@ pub live is_untouched = @upwellings == @lake.start
 
 var history = undo.History<Upwellings>.new()
 pub live can_undo = @history.can_undo() and not has_won()
-
-var trails = Map<LakeId, Trail>()
 
 // A run of nudges to one upwelling is undone as one move.
 var last_nudged: Int? = none
@@ -132,20 +128,11 @@ pub fn open(next: LakeId) {
   if was_at_hand { return }
   @has_unread_link = not next.can_open()
   if @has_unread_link { return }
-  if @history.can_undo() {
-    @trails[@showing] = Trail { history: @history, end: @seen.attempt }
-  }
-
+  trails.park(@showing, @history, @seen.attempt)
   progress.change(it => it.visit(next))
-  forget_stale_trails()
   @showing = next
   resume()
-  if @trails.swap_remove(next) is some(trail) { @history = trail.history }
-}
-
-// Undo mustn't lead back over what another tab has done.
-fn forget_stale_trails() {
-  @trails.retain((left, trail) => progress.book.has_saved(left, trail.end))
+  @history = trails.unpark(next)
 }
 
 fn resume() {
@@ -160,7 +147,7 @@ fn resume() {
 
 // Follows another tab that has played or removed this lake, and clears the Undo of any such lake.
 pub fn catch_up() {
-  forget_stale_trails()
+  trails.forget_stale()
   if @saved == @seen { return }
   resume()
   @notice = if @saved.is_removed {
