@@ -6,6 +6,7 @@ import ./help { Help }
 import ./keys
 import ./lake_picker { LakePicker }
 import ./lake_view { LakeView }
+import ./navigation
 import ./panel { Heading, Story, Tally }
 import ./sending { BrowserCopier, Copier }
 import ./sound { SoundButton }
@@ -38,7 +39,7 @@ view Page() {
     </header>
     <Heading/>
     <div id="stage" class="stage"><LakeView/></div>
-    if game.shows_workshop {
+    if navigation.is_in_workshop {
       <Workbench/>
     } else {
       <section class="play">

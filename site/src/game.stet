@@ -1,17 +1,14 @@
 // The state of the game, and what the player can do to it.
-import router
 import extra/undo
-import ./address { Destination }
 import ./crust { Crust }
 import ./geometry { Point, Spot, whole_lake }
 import ./guides { Guide }
 import ./hints { give_hint }
 import ./lake_id { LakeId }
-import ./lakes { LakeNumber }
 import ./logbook { Attempt, Logbook }
 import ./maker { Lake }
+import ./navigation
 import ./progress
-import ./scrolling
 import ./sliding { slide }
 import ./trails
 import ./upwellings { Upwellings }
@@ -22,31 +19,16 @@ data Drag { pointer: Int, index: Int, offset: Point, before: Upwellings }
 // What the logbook has for a lake. One that's removed at its start has the same attempt as before.
 data Standing { attempt: Attempt, is_removed: Bool }
 
-var arrival = destination_in_address()
-
-pub var showing: LakeId = if @arrival is :lake(id) { id } else { progress.last_played() }
-pub live story = @showing.story()
-pub live lake = @showing.lake() else panic("only a fair lake is opened")
-
-// The workshop covers the lake, which stays as it was left.
-pub var shows_workshop = @arrival == :workshop
-
-// The lake that's showing, or that the workshop can go back to.
-pub live at_hand: LakeId? = if @shows_workshop and progress.book.is_removed(@showing) {
-  none
-} else {
-  @showing
+// The lake that's being played, even while the workshop covers it.
+pub live in_play: LakeId = match navigation.place {
+  :lake(id) | :workshop(id) => id
 }
 
-// This lasts until the player moves or goes elsewhere.
-pub var has_unread_link = @arrival == :unreadable
-
-// However the player got here, the address can be shared.
-tested claim destination_in_address()
-  == if @shows_workshop { Destination.workshop } else { :lake(@showing) }
+pub live story = @in_play.story()
+pub live lake = @in_play.lake() else panic("a lake is only played if it can be opened")
 
 // Another tab may save this lake too, so `seen` is what this one last read or wrote.
-live saved = standing_in(progress.book, @showing, @lake)
+live saved = standing_in(progress.book, @in_play, @lake)
 var seen = @saved
 
 // How often the upwellings have come from the logbook, and not from a move in this tab.
@@ -101,38 +83,15 @@ pub fn toggle_guides() {
   @notice = ""
 }
 
-fn destination_in_address() -> Destination { address.destination(router.url, router.query("lake")) }
-
-task keep_address_true {
-  restart on @showing, @shows_workshop
-
-  router.replace(if @shows_workshop { address.of_workshop } else { address.of_lake(@showing) })
-}
-
 fn standing_in(logbook: Logbook, id: LakeId, puzzle: Lake) -> Standing {
   Standing { attempt: logbook.resume(id, puzzle), is_removed: logbook.is_removed(id) }
 }
 
-pub fn open_workshop() {
-  cancel_drag()
-  @has_unread_link = false
-  @shows_workshop = true
-  Window.focus("heading")
-  scrolling.settle()
-}
+pub fn put_lake_away() { trails.park(@in_play, @history, @seen.attempt) }
 
-pub fn open(next: LakeId) {
-  if @shows_workshop or next != @showing { scrolling.settle() }
-  was_at_hand = next == @at_hand
-  @shows_workshop = false
-  if was_at_hand { return }
-  @has_unread_link = not next.can_open()
-  if @has_unread_link { return }
-  trails.park(@showing, @history, @seen.attempt)
-  progress.change(it => it.visit(next))
-  @showing = next
+pub fn take_up_lake() {
   resume()
-  @history = trails.unpark(next)
+  @history = trails.unpark(@in_play)
 }
 
 fn resume() {
@@ -159,7 +118,7 @@ pub fn catch_up() {
 
 pub fn remove_lake(code: Str) {
   id = LakeId.made(code)
-  successor: LakeId = if @shows_workshop { :numbered(1) } else { @showing }
+  successor: LakeId = if navigation.place is :lake(shown) { shown } else { :numbered(1) }
   progress.change(it => {
     it.remove(code)
 
@@ -167,12 +126,9 @@ pub fn remove_lake(code: Str) {
     if it.last_lake == id { it.visit(successor) }
   })
 
-  if id == @showing { resume() }
+  if id == @in_play { resume() }
   catch_up()
 }
-
-// The last lake leads back to the first.
-pub fn open_after(number: LakeNumber) { open(:numbered(LakeNumber.of(number + 1) else 1)) }
 
 pub fn undo_move() {
   if @is_dragging { return cancel_drag() }
@@ -280,8 +236,8 @@ fn finish_move(before: Upwellings, is_hint: Bool = false) {
 
 // The logbook remembers a hint until the lake is won, so only the hint's own move reports it.
 fn save(is_hint: Bool = false) {
-  @has_unread_link = false
-  (played, puzzle, expected) = (@showing, @lake, @seen)
+  navigation.forget_unread_link()
+  (played, puzzle, expected) = (@in_play, @lake, @seen)
   attempt = Attempt { upwellings: @upwellings, was_helped: is_hint }
 
   // A tab that was frozen may have missed another's saves, and then it gives up its move.

@@ -6,6 +6,7 @@ import ./browsing {
   start_of, swipe, tally, touch, wait_for_paint,
 }
 import ./geometry { distance }
+import ./lakes
 
 with test_tabs
 

@@ -2,8 +2,8 @@
 import icons { Icon }
 import widgets/dialog
 import widgets/shortcuts
-import ./game
 import ./keys
+import ./navigation
 
 pub view Help() {
   var is_open = false
@@ -29,7 +29,7 @@ pub view Help() {
         <li>"Match them all and let go. It doesn't matter where the upwellings end up."</li>
         <li>"An upwelling that's ringed with rock is anchored, and already in the right place."</li>
       </ul>
-      if game.shows_workshop {
+      if navigation.is_in_workshop {
         <h3>"Making a lake"</h3>
         <p>
           "Put the upwellings where they belong, and their cracks become the sketch. "

@@ -3,6 +3,7 @@ import browser
 import vectors { vec2 }
 import widgets/shortcuts { Command, Listener }
 import ./game
+import ./navigation
 import ./workshop
 
 pub type Action = choose_next | nudge(x: F64, y: F64) | guides | hint | undo | cancel
@@ -66,7 +67,7 @@ var listener = Listener()
 pub fn press(event: KeyEvent) {
   // The listener leaves a text field its keys, but a read-only one isn't reported as one.
   key = KeyEvent { ..event, in_text_field: event.in_text_field or is_in_read_only_box() }
-  if game.shows_workshop { press_in_workshop(key) } else { press_in_game(key) }
+  if navigation.is_in_workshop { press_in_workshop(key) } else { press_in_game(key) }
 }
 
 pub fn is_in_read_only_box() -> Bool { document.active_element?.matches("[readonly]") == true }

@@ -4,6 +4,7 @@ import widgets/dialog
 import ./game
 import ./lake_id { LakeId }
 import ./lakes { LakeNumber, last_lake, named_lakes }
+import ./navigation
 import ./progress
 
 const chapters = ["Clear air", "Steam", "Junctions"]
@@ -21,17 +22,21 @@ pub view LakePicker() {
     }
     <div role="group" aria-label="The wilds">
       <span>"The wilds"</span>
-      if game.showing is :numbered(number) and number > named_lakes.size {
-        <LakeButton id={game.showing}/>
+      if game.in_play is :numbered(number) and number > named_lakes.size {
+        <LakeButton id={game.in_play}/>
       }
-      <button class="wander" on.click={game.open(:numbered(random_wild_lake()))}>
+      <button class="wander" on.click={navigation.open(:numbered(random_wild_lake()))}>
         "Random lake"
       </button>
     </div>
     <div role="group" aria-label="By hand">
       <span>"By hand"</span>
-      if game.at_hand is some(:made(_)) { <LakeButton id={game.showing}/> }
-      <button class="wander" aria-current={game.shows_workshop} on.click={game.open_workshop()}>
+      if navigation.lake_at_hand() is some(id) and id is :made(_) { <LakeButton id={id}/> }
+      <button
+        class="wander"
+        aria-current={navigation.is_in_workshop}
+        on.click={navigation.open_workshop()}
+      >
         "Make a lake"
       </button>
     </div>
@@ -90,7 +95,7 @@ view MadeLakeButton(id: LakeId, row: Int, on.open) {
     aria-description={@story.summary()}
     aria-current={is_current(id)}
     on.click={
-      game.open(id)
+      navigation.open(id)
       on.open()
     }
   >
@@ -142,7 +147,7 @@ view LakeButton(id: LakeId, on.open) {
     data-tip={@title}
     aria-current={is_current(id)}
     on.click={
-      game.open(id)
+      navigation.open(id)
       on.open()
     }
   >
@@ -150,7 +155,7 @@ view LakeButton(id: LakeId, on.open) {
   </button>
 }
 
-fn is_current(id: LakeId) -> Bool { id == game.showing and not game.shows_workshop }
+fn is_current(id: LakeId) -> Bool { navigation.place == :lake(id) }
 
 fn random_wild_lake() -> LakeNumber {
   named_lakes.size + 1 + Random.below(last_lake - named_lakes.size)

@@ -4,6 +4,7 @@ import vectors { vec2 }
 import ./crust { Crust }
 import ./game
 import ./geometry { Point }
+import ./navigation
 import ./paint/shapes { extent, resize }
 import ./paint/flare
 import ./paint/scene { Painter, Scene }
@@ -14,8 +15,8 @@ const most_pixels = 1600
 
 var was_restored = false
 
-live scene = if game.shows_workshop { draft_scene() } else { game_scene() }
-live shows_win = game.has_won() and not game.shows_workshop
+live scene = if navigation.is_in_workshop { draft_scene() } else { game_scene() }
+live shows_win = game.has_won() and not navigation.is_in_workshop
 
 fn game_scene() -> Scene {
   Scene {
@@ -63,7 +64,7 @@ pub view LakeView() {
 }
 
 fn grab(pointer: Int, point: Point) {
-  if game.shows_workshop { workshop.grab(pointer, point) } else { game.grab(pointer, point) }
+  if navigation.is_in_workshop { workshop.grab(pointer, point) } else { game.grab(pointer, point) }
 }
 
 fn point_under(event: PointerEvent) -> Point {

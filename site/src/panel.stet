@@ -1,15 +1,16 @@
 // The words beside the lake.
 import ./game
+import ./navigation
 import ./progress
 import ./workshop
 
 pub view Heading() {
   <hgroup id="heading" class="heading" tabindex="-1">
     <p>
-      {if game.shows_workshop { "Workshop" } else { game.story.label }}
+      {if navigation.is_in_workshop { "Workshop" } else { game.story.label }}
     </p>
     <h2 dir="auto">
-      {if game.shows_workshop { workshop.draft.title() } else { game.story.name }}
+      {if navigation.is_in_workshop { workshop.draft.title() } else { game.story.name }}
     </h2>
   </hgroup>
 }
@@ -40,7 +41,7 @@ pub view Story() {
         <p class="advice">{guide_advice()}</p>
       }
     }
-    if game.has_unread_link {
+    if navigation.has_unread_link {
       <p class="notice">"The link couldn't be read, so this is a different lake."</p>
     }
     if progress.book.has_lost_progress {

@@ -31,11 +31,11 @@ fn keep_text_aside() {
 
 // Making every lake would take seconds, so a layout is only held against its lake once that shows.
 task drop_misfit {
-  run while @book.has_misfit(game.showing, game.lake)
-  restart on game.showing
+  run while @book.has_misfit(game.in_play, game.lake)
+  restart on game.in_play
 
   // If there's been a loss already, the text that's kept for that has this layout in it too.
   if not @book.has_lost_progress { keep_text_aside() }
-  (id, lake) = (game.showing, game.lake)
+  (id, lake) = (game.in_play, game.lake)
   change(it => it.drop_misfit(id, lake))
 }

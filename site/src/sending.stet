@@ -3,9 +3,9 @@ import browser
 import icons { Icon }
 import router
 import ./address
-import ./game
 import ./lake_id { LakeId }
 import ./links { code_of }
+import ./navigation
 import ./workshop
 
 // It's a port, so that a test can refuse to copy.
@@ -43,7 +43,7 @@ pub view Sending() {
   }
 
   fn play() {
-    game.open(@made else return)
+    navigation.open(@made else return)
     Window.focus("heading")
   }
 

@@ -1,16 +1,17 @@
 // The buttons under the lake's story.
 import icons { Icon }
 import ./game
+import ./navigation
 
 pub view Toolbar() {
   <div class="tools">
     if game.has_won() {
-      if game.showing is :numbered(number) {
-        <button class="primary" autofocus on.click={game.open_after(number)}>
+      if game.in_play is :numbered(number) {
+        <button class="primary" autofocus on.click={navigation.open_after(number)}>
           "Next lake"<Icon name={icons.arrow_right}/>
         </button>
       } else {
-        <button class="primary" autofocus on.click={game.open_workshop()}>
+        <button class="primary" autofocus on.click={navigation.open_workshop()}>
           <Icon name={icons.hammer}/>"Make a lake"
         </button>
       }

@@ -3,8 +3,8 @@ import storage
 import extra/undo
 import ./draft { Draft, Name, Pattern, Piece, name_from }
 import ./fairness { judge }
-import ./game
 import ./geometry { Point, Spot, whole_lake }
+import ./navigation
 import ./reasons { Reason, reasons_for }
 
 // `offset` leads from the pointer to the piece. `pattern` isn't saved until the player lets go.
@@ -43,7 +43,7 @@ var last_nudged: Piece? = none
 pub var notice = ""
 
 task end_drag_on_leaving {
-  run while not game.shows_workshop
+  run while not navigation.is_in_workshop
 
   cancel_drag()
 }
