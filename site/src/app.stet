@@ -1,13 +1,13 @@
 // A puzzle in which the player drags the upwellings under a lava lake to match a sketch.
 import widgets/dialog
 import widgets/tooltips
-import ./game
 import ./help { Help }
 import ./keys
 import ./lake_picker { LakePicker }
 import ./lake_view { LakeView }
 import ./navigation
 import ./panel { Heading, Story, Tally }
+import ./removing
 import ./sending { BrowserCopier, Copier }
 import ./sound { SoundButton }
 import ./speaker { BrowserSpeaker, Speaker }
@@ -20,7 +20,7 @@ with Speaker = BrowserSpeaker {}, Copier = BrowserCopier {}
 claim never uses Speaker.play except [sound.ring]
 
 // A lake is only removed once the player has said yes.
-claim before game.remove_lake(_) { dialog.confirm returned true }
+claim before removing.remove_lake(_) { dialog.confirm returned true }
 
 view Page() {
   <main

@@ -94,7 +94,7 @@ pub fn take_up_lake() {
   @history = trails.unpark(@in_play)
 }
 
-fn resume() {
+pub fn resume() {
   @drag = none
   @chosen = none
   @notice = ""
@@ -114,20 +114,6 @@ pub fn catch_up() {
   } else {
     "This lake was played in another tab, and is now as it was left there."
   }
-}
-
-pub fn remove_lake(code: Str) {
-  id = LakeId.made(code)
-  successor: LakeId = if navigation.place is :lake(shown) { shown } else { :numbered(1) }
-  progress.change(it => {
-    it.remove(code)
-
-    // An address that names no lake mustn't lead back to it, unless it's showing.
-    if it.last_lake == id { it.visit(successor) }
-  })
-
-  if id == @in_play { resume() }
-  catch_up()
 }
 
 pub fn undo_move() {

@@ -6,6 +6,7 @@ import ./lake_id { LakeId }
 import ./lakes { LakeNumber, last_lake, named_lakes }
 import ./navigation
 import ./progress
+import ./removing
 
 const chapters = ["Clear air", "Steam", "Junctions"]
 const lakes_per_chapter = 4
@@ -119,7 +120,7 @@ view RemoveButton(code: Str, row: Int) {
     )
 
     if not is_sure { return }
-    game.remove_lake(code)
+    removing.remove_lake(code)
 
     // The keyboard goes to the row that takes this one's place, or to the last.
     count = progress.book.played_made_lakes().size
