@@ -13,8 +13,9 @@ import ./sliding { slide }
 import ./trails
 import ./upwellings { Upwellings }
 
-// `offset` leads from the pointer to the upwelling, and `before` is what a canceled drag restores.
-data Drag { pointer: Int, index: Int, offset: Point, before: Upwellings }
+// `offset` leads from the pointer to the upwelling. `upwellings` isn't saved until the player lets
+// go.
+data Drag { pointer: Int, index: Int, offset: Point, upwellings: Upwellings }
 
 // What the logbook has for a lake. One that's removed at its start has the same attempt as before.
 data Standing { attempt: Attempt, is_removed: Bool }
@@ -34,7 +35,7 @@ var seen = @saved
 // How often the upwellings have come from the logbook, and not from a move in this tab.
 pub var times_resumed = 0
 
-pub var upwellings = @saved.attempt.upwellings
+pub live upwellings = @drag?.upwellings else @seen.attempt.upwellings
 pub live crust = Crust.over(@upwellings)
 pub live matched_count = @lake.sketch.matched_count(@crust)
 
@@ -50,7 +51,7 @@ var drag: Drag? = none
 pub live is_dragging = @drag is not none
 
 // Apart from a drag that's under way, the player sees just what the logbook has.
-tested claim (@drag?.before else @upwellings) == @saved.attempt.upwellings
+tested claim @seen.attempt.upwellings == @saved.attempt.upwellings
 
 // The upwelling that was taken hold of last.
 pub var chosen: Int? = none
@@ -99,9 +100,9 @@ pub fn resume() {
   @chosen = none
   @notice = ""
   @seen = @saved
-  @upwellings = @saved.attempt.upwellings
   @times_resumed += 1
-  forget_moves()
+  @last_nudged = none
+  @history.clear()
 }
 
 // Follows another tab that has played or removed this lake, and clears the Undo of any such lake.
@@ -119,32 +120,30 @@ pub fn catch_up() {
 pub fn undo_move() {
   if @is_dragging { return cancel_drag() }
   if not @can_undo { return }
+  var earlier = copy @upwellings
+  @history.undo(edit earlier)
   @notice = ""
-  @history.undo(edit @upwellings)
-  @last_nudged = none
-  save()
+  save(earlier)
 }
 
 pub fn take_hint() {
   cancel_drag()
   if has_won() { return }
-  before = copy @upwellings
-  @chosen = give_hint(edit @upwellings, @lake.yesterday) else return
+  var after = copy @upwellings
+  @chosen = give_hint(edit after, @lake.yesterday) else return
   @notice = "One of yesterday's upwellings sat in the white circle. It's anchored there now."
-  finish_move(before, is_hint: true)
+  change(after, is_hint: true)
 }
 
 pub fn start_over() {
   cancel_drag()
-  (before, is_replay) = (copy @upwellings, has_won())
-  @upwellings = @lake.start
   @chosen = none
   @notice = ""
-  if is_replay {
-    forget_moves()
-    save()
+  if has_won() {
+    @history.clear()
+    save(@lake.start)
   } else {
-    finish_move(before)
+    change(@lake.start)
   }
 }
 
@@ -154,33 +153,24 @@ pub fn grab(pointer: Int, point: Point) {
   index = @upwellings.owner(Spot.near(point))
   if not try_to_choose(index) { return }
   offset = @upwellings.all[index].spot.point() - point
-  @drag = Drag { pointer, index, offset, before: @upwellings }
+  @drag = Drag { pointer, index, offset, upwellings: @upwellings }
 }
 
 pub fn pull(pointer: Int, point: Point) {
-  held = drag_by(pointer) else return
-  slide(edit @upwellings, held.index, point + held.offset)
+  if edit @drag is some(held) and held.pointer == pointer {
+    slide(edit held.upwellings, held.index, point + held.offset)
+  }
 }
 
 pub fn let_go(pointer: Int) {
-  held = drag_by(pointer) else return
-  @drag = none
-  finish_move(held.before)
+  if @drag?.pointer == pointer and @drag.take() is some(held) { change(held.upwellings) }
 }
 
 pub fn lose_pointer(pointer: Int) {
-  if drag_by(pointer) is not none { cancel_drag() }
+  if @drag?.pointer == pointer { cancel_drag() }
 }
 
-pub fn cancel_drag() {
-  if @drag.take() is some(held) { @upwellings = held.before }
-}
-
-// Only the pointer that began a drag takes part in it.
-fn drag_by(pointer: Int) -> Drag? {
-  held = try @drag
-  if held.pointer == pointer { held } else { none }
-}
+pub fn cancel_drag() { @drag = none }
 
 fn try_to_choose(index: Int) -> Bool {
   is_loose = not @upwellings.all[index].is_anchored
@@ -200,33 +190,30 @@ pub fn choose_next() {
 pub fn nudge(step: Point) {
   index = @chosen else return
   if @is_dragging or has_won() or not try_to_choose(index) { return }
+  var after = copy @upwellings
+  slide(edit after, index, after.all[index].spot.point() + step)
+  if after == @upwellings { return }
+  has_moved = if @last_nudged == index { save(after) } else { change(after) }
+  if has_moved { @last_nudged = index }
+}
+
+// Makes one step for Undo, and returns false if nothing changed.
+fn change(after: Upwellings, is_hint: Bool = false) -> ignorable Bool {
   before = copy @upwellings
-  slide(edit @upwellings, index, before.all[index].spot.point() + step)
-  if @upwellings == before { return }
-  if @last_nudged != index { @history.record(before) }
-  @last_nudged = index
-  save()
-}
-
-fn forget_moves() {
-  @history.clear()
-  @last_nudged = none
-}
-
-fn finish_move(before: Upwellings, is_hint: Bool = false) {
-  if @upwellings == before { return }
+  if after == before or not save(after, is_hint: is_hint) { return false }
   @history.record(before)
-  @last_nudged = none
-  save(is_hint: is_hint)
+  true
 }
 
-// The logbook remembers a hint until the lake is won, so only the hint's own move reports it.
-fn save(is_hint: Bool = false) {
-  navigation.forget_unread_link()
-  (played, puzzle, expected) = (@in_play, @lake, @seen)
-  attempt = Attempt { upwellings: @upwellings, was_helped: is_hint }
+// A tab that was frozen may have missed another's saves, and then it gives up its move.
+fn save(after: Upwellings, is_hint: Bool = false) -> ignorable Bool {
+  // A layout that was reached by playing always fits its lake, so the logbook gives it back.
+  tested claim not result or @upwellings == after
 
-  // A tab that was frozen may have missed another's saves, and then it gives up its move.
+  navigation.forget_unread_link()
+  @last_nudged = none
+  (played, puzzle, expected) = (@in_play, @lake, @seen)
+  attempt = Attempt { upwellings: after, was_helped: is_hint }
   was_written = progress.change(it => {
     is_current = standing_in(it, played, puzzle) == expected
     if is_current { it.write(played, puzzle, attempt) }
@@ -234,4 +221,5 @@ fn save(is_hint: Bool = false) {
   })
 
   if was_written { @seen = @saved } else { catch_up() }
+  was_written
 }

@@ -39,7 +39,6 @@ fn draft_scene() -> Scene {
   }
 }
 
-// The game and the workshop each ignore a pointer that isn't dragging for them.
 pub view LakeView() {
   <canvas
     role="img"
@@ -47,24 +46,32 @@ pub view LakeView() {
     class.dragging={game.is_dragging or workshop.is_dragging}
     class.won={@shows_win}
     on.pointerdown={if event.button == 0 { grab(event.id, point_under(event)) }}
-    on.pointermove={
-      game.pull(event.id, point_under(event))
-      workshop.pull(event.id, point_under(event))
-    }
-    on.pointerup={
-      game.let_go(event.id)
-      workshop.let_go(event.id)
-    }
-    on.pointercancel={
-      game.lose_pointer(event.id)
-      workshop.lose_pointer(event.id)
-    }
+    on.pointermove={pull(event.id, point_under(event))}
+    on.pointerup={let_go(event.id)}
+    on.pointercancel={lose_pointer(event.id)}
     on.mount={await animate(element)}
   ></canvas>
 }
 
+// The pointer belongs to whichever is showing, since leaving the other has ended its drag.
 fn grab(pointer: Int, point: Point) {
   if navigation.is_in_workshop { workshop.grab(pointer, point) } else { game.grab(pointer, point) }
+}
+
+fn pull(pointer: Int, point: Point) {
+  if navigation.is_in_workshop { workshop.pull(pointer, point) } else { game.pull(pointer, point) }
+}
+
+fn let_go(pointer: Int) {
+  if navigation.is_in_workshop { workshop.let_go(pointer) } else { game.let_go(pointer) }
+}
+
+fn lose_pointer(pointer: Int) {
+  if navigation.is_in_workshop {
+    workshop.lose_pointer(pointer)
+  } else {
+    game.lose_pointer(pointer)
+  }
 }
 
 fn point_under(event: PointerEvent) -> Point {

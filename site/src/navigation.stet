@@ -6,6 +6,7 @@ import ./lake_id { LakeId }
 import ./lakes { LakeNumber }
 import ./progress
 import ./scrolling
+import ./workshop
 
 // The workshop covers a lake, which stays as it was left.
 pub type Place = lake(LakeId) | workshop(covered: LakeId)
@@ -53,6 +54,7 @@ pub fn open_workshop() {
 
 pub fn open(next: LakeId) {
   if @place == :lake(next) { return }
+  workshop.cancel_drag()
   scrolling.settle()
   if next == lake_at_hand() {
     @place = :lake(next)

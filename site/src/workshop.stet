@@ -4,7 +4,6 @@ import extra/undo
 import ./draft { Draft, Name, Pattern, Piece, name_from }
 import ./fairness { judge }
 import ./geometry { Point, Spot, whole_lake }
-import ./navigation
 import ./reasons { Reason, reasons_for }
 
 // `offset` leads from the pointer to the piece. `pattern` isn't saved until the player lets go.
@@ -41,12 +40,6 @@ var last_nudged: Piece? = none
 
 // A word about a change that the player didn't make here.
 pub var notice = ""
-
-task end_drag_on_leaving {
-  run while not navigation.is_in_workshop
-
-  cancel_drag()
-}
 
 fn catch_up() {
   if @slot.value.pattern == @seen { return }
@@ -128,7 +121,7 @@ pub fn pull(pointer: Int, point: Point) {
 }
 
 pub fn let_go(pointer: Int) {
-  if @drag?.pointer == pointer { change(@drag.take()?.pattern) }
+  if @drag?.pointer == pointer and @drag.take() is some(held) { change(held.pattern) }
 }
 
 pub fn lose_pointer(pointer: Int) {
