@@ -1,45 +1,26 @@
-// The state of the game, and what the player can do to it.
+// The moves that the player can make on the lake in play.
 import extra/undo
 import ./crust { Crust }
 import ./geometry { Point, Spot, whole_lake }
 import ./guides { Guide }
 import ./hints { give_hint }
-import ./lake_id { LakeId }
-import ./logbook { Attempt, Logbook }
-import ./maker { Lake }
+import ./in_play
 import ./navigation
-import ./progress
 import ./sliding { slide }
 import ./trails
 import ./upwellings { Upwellings }
 
-// `offset` leads from the pointer to the upwelling. `upwellings` isn't saved until the player lets
-// go.
+// `offset` leads from the pointer to the upwelling. Nothing is saved until the player lets go.
 data Drag { pointer: Int, index: Int, offset: Point, upwellings: Upwellings }
-
-// What the logbook has for a lake. One that's removed at its start has the same attempt as before.
-data Standing { attempt: Attempt, is_removed: Bool }
-
-// The lake that's being played, even while the workshop covers it.
-pub live in_play: LakeId = match navigation.place {
-  :lake(id) | :workshop(id) => id
-}
-
-pub live story = @in_play.story()
-pub live lake = @in_play.lake() else panic("a lake is only played if it can be opened")
-
-// Another tab may save this lake too, so `seen` is what this one last read or wrote.
-live saved = standing_in(progress.book, @in_play, @lake)
-var seen = @saved
 
 // How often the upwellings have come from the logbook, and not from a move in this tab.
 pub var times_resumed = 0
 
-pub live upwellings = @drag?.upwellings else @seen.attempt.upwellings
+pub live upwellings = @drag?.upwellings else in_play.attempt.upwellings
 pub live crust = Crust.over(@upwellings)
-pub live matched_count = @lake.sketch.matched_count(@crust)
+pub live matched_count = in_play.lake.sketch.matched_count(@crust)
 
-pub live is_untouched = @upwellings == @lake.start
+pub live is_untouched = @upwellings == in_play.lake.start
 
 var history = undo.History<Upwellings>.new()
 pub live can_undo = @history.can_undo() and not has_won()
@@ -50,22 +31,19 @@ var last_nudged: Int? = none
 var drag: Drag? = none
 pub live is_dragging = @drag is not none
 
-// Apart from a drag that's under way, the player sees just what the logbook has.
-tested claim @seen.attempt.upwellings == @saved.attempt.upwellings
-
 // The upwelling that was taken hold of last.
 pub var chosen: Int? = none
 
 // A word about the player's last move, such as why it did nothing.
 pub var notice = ""
 
-live is_matched = @lake.sketch.is_matched(@crust)
+live is_matched = in_play.lake.sketch.is_matched(@crust)
 
 // Sweeping through the answer doesn't count. The player has to let go there.
 // This is a function so that it can have claims, which cover the live values that it reads.
 pub fn has_won() -> Bool {
-  claim result == (@drag is none and @lake.is_won_by(@upwellings))
-  claim result == (@drag is none and @matched_count == @lake.sketch.clues.size)
+  claim result == (@drag is none and in_play.lake.is_won_by(@upwellings))
+  claim result == (@drag is none and @matched_count == in_play.lake.sketch.clues.size)
 
   not @is_dragging and @is_matched
 }
@@ -74,9 +52,16 @@ pub var shows_guides = false
 pub live guide_lines = current_guides()
 
 fn current_guides() -> List<Guide> {
-  if has_won() { return guides.for_whole_lake(@lake.sketch, @upwellings) }
+  if has_won() {
+    return guides.for_whole_lake(in_play.lake.sketch, @upwellings)
+  }
+
   index = @chosen else return []
-  if @shows_guides { guides.for_upwelling(@lake.sketch, @upwellings, index) } else { [] }
+  if @shows_guides {
+    guides.for_upwelling(in_play.lake.sketch, @upwellings, index)
+  } else {
+    []
+  }
 }
 
 pub fn toggle_guides() {
@@ -84,37 +69,30 @@ pub fn toggle_guides() {
   @notice = ""
 }
 
-fn standing_in(logbook: Logbook, id: LakeId, puzzle: Lake) -> Standing {
-  Standing { attempt: logbook.resume(id, puzzle), is_removed: logbook.is_removed(id) }
-}
-
-pub fn put_lake_away() { trails.park(@in_play, @history, @seen.attempt) }
+pub fn put_lake_away() { trails.park(in_play.id, @history, in_play.attempt) }
 
 pub fn take_up_lake() {
   resume()
-  @history = trails.unpark(@in_play)
+  @history = trails.unpark(in_play.id)
 }
 
+// Starts again from what the logbook has for this lake, with nothing to undo.
 pub fn resume() {
+  in_play.read_again()
+  @times_resumed += 1
   @drag = none
   @chosen = none
-  @notice = ""
-  @seen = @saved
-  @times_resumed += 1
   @last_nudged = none
   @history.clear()
+  @notice = ""
 }
 
 // Follows another tab that has played or removed this lake, and clears the Undo of any such lake.
 pub fn catch_up() {
   trails.forget_stale()
-  if @saved == @seen { return }
+  news = in_play.news() else return
   resume()
-  @notice = if @saved.is_removed {
-    "This lake was removed from Played lakes in another tab, and is back at its start."
-  } else {
-    "This lake was played in another tab, and is now as it was left there."
-  }
+  @notice = news
 }
 
 pub fn undo_move() {
@@ -130,7 +108,7 @@ pub fn take_hint() {
   cancel_drag()
   if has_won() { return }
   var after = copy @upwellings
-  @chosen = give_hint(edit after, @lake.yesterday) else return
+  @chosen = give_hint(edit after, in_play.lake.yesterday) else return
   @notice = "One of yesterday's upwellings sat in the white circle. It's anchored there now."
   change(after, is_hint: true)
 }
@@ -141,9 +119,9 @@ pub fn start_over() {
   @notice = ""
   if has_won() {
     @history.clear()
-    save(@lake.start)
+    save(in_play.lake.start)
   } else {
-    change(@lake.start)
+    change(in_play.lake.start)
   }
 }
 
@@ -205,21 +183,14 @@ fn change(after: Upwellings, is_hint: Bool = false) -> ignorable Bool {
   true
 }
 
-// A tab that was frozen may have missed another's saves, and then it gives up its move.
+// Returns false if another tab got there first.
 fn save(after: Upwellings, is_hint: Bool = false) -> ignorable Bool {
   // A layout that was reached by playing always fits its lake, so the logbook gives it back.
   tested claim not result or @upwellings == after
 
   navigation.forget_unread_link()
   @last_nudged = none
-  (played, puzzle, expected) = (@in_play, @lake, @seen)
-  attempt = Attempt { upwellings: after, was_helped: is_hint }
-  was_written = progress.change(it => {
-    is_current = standing_in(it, played, puzzle) == expected
-    if is_current { it.write(played, puzzle, attempt) }
-    is_current
-  })
-
-  if was_written { @seen = @saved } else { catch_up() }
+  was_written = in_play.save_if_current(after, is_hint)
+  if not was_written { catch_up() }
   was_written
 }

@@ -7,6 +7,7 @@ import ./browsing {
 }
 import ./geometry { distance }
 import ./lakes
+import ./logbook { Attempt, Logbook }
 
 with test_tabs
 

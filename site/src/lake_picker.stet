@@ -1,7 +1,7 @@
 // The buttons that lead to each lake, and show which have been matched.
 import icons { Icon }
 import widgets/dialog
-import ./game
+import ./in_play
 import ./lake_id { LakeId }
 import ./lakes { LakeNumber, last_lake, named_lakes }
 import ./navigation
@@ -23,8 +23,8 @@ pub view LakePicker() {
     }
     <div role="group" aria-label="The wilds">
       <span>"The wilds"</span>
-      if game.in_play is :numbered(number) and number > named_lakes.size {
-        <LakeButton id={game.in_play}/>
+      if in_play.id is :numbered(number) and number > named_lakes.size {
+        <LakeButton id={in_play.id}/>
       }
       <button class="wander" on.click={navigation.open(:numbered(random_wild_lake()))}>
         "Random lake"

@@ -4,6 +4,7 @@ import vectors { vec2 }
 import ./crust { Crust }
 import ./game
 import ./geometry { Point }
+import ./in_play
 import ./navigation
 import ./paint/shapes { extent, resize }
 import ./paint/flare
@@ -22,7 +23,7 @@ fn game_scene() -> Scene {
   Scene {
     upwellings: game.upwellings,
     crust: game.crust,
-    sketch: game.lake.sketch,
+    sketch: in_play.lake.sketch,
     chosen: if game.has_won() { none } else { game.chosen },
     guides: game.guide_lines,
   }

@@ -11,6 +11,12 @@ import ./workshop
 // The workshop covers a lake, which stays as it was left.
 pub type Place = lake(LakeId) | workshop(covered: LakeId)
 
+pub fn Place.lake_id(self) -> LakeId {
+  match self {
+    :lake(id) | :workshop(id) => id
+  }
+}
+
 pub var place: Place = match destination_in_address() {
   :lake(id) => :lake(id)
   :workshop => :workshop(progress.last_played())
@@ -47,7 +53,7 @@ pub fn lake_at_hand() -> LakeId? {
 pub fn open_workshop() {
   game.cancel_drag()
   forget_unread_link()
-  @place = :workshop(game.in_play)
+  @place = :workshop(@place.lake_id())
   Window.focus("heading")
   scrolling.settle()
 }
@@ -61,7 +67,7 @@ pub fn open(next: LakeId) {
   } else if next.can_open() {
     switch_to(next)
   } else {
-    @place = :lake(game.in_play)
+    @place = :lake(@place.lake_id())
     @has_unread_link = true
   }
 }

@@ -1,5 +1,6 @@
 // The words beside the lake.
 import ./game
+import ./in_play
 import ./navigation
 import ./progress
 import ./workshop
@@ -7,17 +8,17 @@ import ./workshop
 pub view Heading() {
   <hgroup id="heading" class="heading" tabindex="-1">
     <p>
-      {if navigation.is_in_workshop { "Workshop" } else { game.story.label }}
+      {if navigation.is_in_workshop { "Workshop" } else { in_play.story.label }}
     </p>
     <h2 dir="auto">
-      {if navigation.is_in_workshop { workshop.draft.title() } else { game.story.name }}
+      {if navigation.is_in_workshop { workshop.draft.title() } else { in_play.story.name }}
     </h2>
   </hgroup>
 }
 
 // How much of the sketch is matched, as a row of lamps and in words.
 pub view Tally() {
-  live total = game.lake.sketch.clues.size
+  live total = in_play.lake.sketch.clues.size
   live noun = if shows_junctions() { "junction" } else { "stroke" }
 
   <div class="tally">
@@ -32,9 +33,9 @@ pub view Story() {
   <div class="story" aria-live="polite">
     if game.has_won() {
       <h3>"Just like yesterday"</h3>
-      <p>{game.story.lesson}</p>
+      <p>{in_play.story.lesson}</p>
     } else {
-      <p>{game.story.brief}</p>
+      <p>{in_play.story.brief}</p>
       if not game.notice.is_empty() {
         <p class="notice">{game.notice}</p>
       } else if game.shows_guides {
@@ -50,7 +51,7 @@ pub view Story() {
   </div>
 }
 
-fn shows_junctions() -> Bool { game.story.style == :junctions }
+fn shows_junctions() -> Bool { in_play.story.style == :junctions }
 
 fn guide_advice() -> Str {
   if shows_junctions() {

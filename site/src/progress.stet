@@ -3,6 +3,7 @@ import storage
 import ./game
 import ./lake_id { LakeId }
 import ./logbook { Logbook }
+import ./maker { Lake }
 
 live slot =
   storage.slot("logbook", Logbook(), from_text: read_book, on.outside_change: game.catch_up())
@@ -29,13 +30,8 @@ fn keep_text_aside() {
   _ = Storage.set(:local, "logbook.unread", Storage.get(:local, "logbook"))
 }
 
-// Making every lake would take seconds, so a layout is only held against its lake once that shows.
-task drop_misfit {
-  run while @book.has_misfit(game.in_play, game.lake)
-  restart on game.in_play
-
+pub fn drop_misfit(id: LakeId, lake: Lake) {
   // If there's been a loss already, the text that's kept for that has this layout in it too.
   if not @book.has_lost_progress { keep_text_aside() }
-  (id, lake) = (game.in_play, game.lake)
   change(it => it.drop_misfit(id, lake))
 }

@@ -1,5 +1,6 @@
 // Taking a made lake off Played lakes.
 import ./game
+import ./in_play
 import ./lake_id { LakeId }
 import ./navigation
 import ./progress
@@ -15,7 +16,7 @@ pub fn remove_lake(code: Str) {
   })
 
   // This comes first, or catching up would announce the removal as another tab's.
-  if id == game.in_play { game.resume() }
+  if id == in_play.id { game.resume() }
 
   // The lake may have Undo steps parked, and saving may have brought in another tab's moves.
   game.catch_up()

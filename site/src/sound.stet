@@ -2,6 +2,7 @@
 import icons { Icon }
 import storage
 import ./game
+import ./in_play
 import ./speaker { Speaker }
 
 // These are semitones above the lowest note. They're pentatonic, so any run of them sounds well.
@@ -41,7 +42,7 @@ task chime {
       for i, step in [0, 3, 5, 7, 8, 10] { ring(step, 0.09 * F64(i), 2.4) }
     } else if game.matched_count > matched {
       // The pitch climbs as the sketch fills.
-      ring(game.matched_count * (scale.size - 1) / game.lake.sketch.clues.size, 0.0, 0.6)
+      ring(game.matched_count * (scale.size - 1) / in_play.lake.sketch.clues.size, 0.0, 0.6)
     }
   }
 }

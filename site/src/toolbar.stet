@@ -1,12 +1,13 @@
 // The buttons under the lake's story.
 import icons { Icon }
 import ./game
+import ./in_play
 import ./navigation
 
 pub view Toolbar() {
   <div class="tools">
     if game.has_won() {
-      if game.in_play is :numbered(number) {
+      if in_play.id is :numbered(number) {
         <button class="primary" autofocus on.click={navigation.open_after(number)}>
           "Next lake"<Icon name={icons.arrow_right}/>
         </button>

@@ -6,7 +6,7 @@ import ./fairness { judge }
 import ./geometry { Point, Spot, whole_lake }
 import ./reasons { Reason, reasons_for }
 
-// `offset` leads from the pointer to the piece. `pattern` isn't saved until the player lets go.
+// `offset` leads from the pointer to the piece. Nothing is saved until the player lets go.
 data Drag { pointer: Int, piece: Piece, offset: Point, pattern: Pattern }
 
 // What Undo leads back to. Only New draft clears a name.
