@@ -10,7 +10,13 @@ data LogbookV1 {
 
 pub LogbookV1 is Json
 
-// A number that's no lake's gets an id that isn't intact, and so is still found to be damage.
+// Whether it's a logbook of this version with an entry whose number is no lake's, which is damage.
+fn has_stray_number(text: Str) -> Bool {
+  first = json.decode_strict<LogbookV1>(text) catch _ { return false }
+  (first.attempts.keys() + first.marks.keys()).any(number => LakeNumber.of(number) is none)
+}
+
+// It leaves out an entry with a stray number.
 fn by_id<T: Copy + Owned>(entries: Map<Int, T>) -> Map<LakeId, T> {
   claim every number: LakeNumber {
     identical(result.get(:numbered(number)), entries.get(number))
@@ -18,8 +24,7 @@ fn by_id<T: Copy + Owned>(entries: Map<Int, T>) -> Map<LakeId, T> {
 
   var converted = Map<LakeId, T>()
   for number, entry in entries {
-    id: LakeId = if LakeNumber.of(number) is some(known) { :numbered(known) } else { :made("") }
-    converted[id] = entry
+    if LakeNumber.of(number) is some(known) { converted[:numbered(known)] = entry }
   }
 
   converted

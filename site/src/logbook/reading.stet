@@ -15,7 +15,7 @@ pub fn Logbook.read(text: Str) -> Logbook {
 pub fn Logbook.if_sound(text: Str) -> Logbook? {
   book = json.decode_strict<Logbook>(text) catch _ { return none }
   ids = [book.last_lake] + book.removed.keys() + book.attempts.keys() + book.marks.keys()
-  if ids.all(id => id.is_intact()) { book } else { none }
+  if ids.all(id => id.is_intact()) and not has_stray_number(text) { book } else { none }
 }
 
 // A saved `[id, value]`. Its value is none if only the id can be read.

@@ -118,6 +118,14 @@ test "an entry whose number has become another lake's doesn't replace its layout
 test "a number that's no lake's is damage in a logbook of the first version too" {
   book = Logbook.read(`{"last_lake":3,"marks":[[4,"helped"],[1000,"helped"]]}`)
   expect book.has_lost_progress and book.marks.keys() == [LakeId.numbered(4)]
+  layout = json.encode(Attempt { upwellings: lakes.lake(1).start })
+  for version in ["", `"stet_version":1,`] {
+    for (number, is_sound) in [(0, false), (1, true), (999, true), (1000, false)] {
+      for list in ["\"attempts\":[[{number},{layout}]]", "\"marks\":[[{number},\"helped\"]]"] {
+        expect (Logbook.if_sound("\{{version}{list}}") is not none) == is_sound
+      }
+    }
+  }
 }
 
 // One of the names is that of a field, and one has what would end an entry.
