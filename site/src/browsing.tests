@@ -7,7 +7,7 @@ import ./geometry { Point, Spot }
 import ./helpers { lake_of }
 import ./lake_id { LakeId }
 import ./lakes
-import ./logbook { Attempt, Logbook }
+import ./logbook { Logbook }
 import ./upwellings { Upwellings }
 
 // Lake 999 is one drag from a win, since its last upwelling belongs at (30, -200).
@@ -58,7 +58,7 @@ pub fn open_nearly_won(number: Int, stray: Int, offset: Point) -> BrowserTab {
   list[stray].spot = Spot.near(home_of(number, stray) + offset)
   upwellings = Upwellings.of(list) else panic("the stray has no room there")
   var book = Logbook()
-  book.write(:numbered(number), lake, Attempt { upwellings })
+  book.write(:numbered(number), lake, upwellings)
   open_saved(json.encode(book))
 }
 

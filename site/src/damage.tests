@@ -7,7 +7,7 @@ import ./browsing {
   start_of, tally,
 }
 import ./lakes
-import ./logbook { Attempt, Logbook }
+import ./logbook { Logbook }
 
 with test_tabs
 
@@ -73,8 +73,8 @@ test "a damaged number for the last lake costs only itself" {
 fn hinted_logbook() -> Text {
   lake = lakes.lake(1)
   var book = Logbook()
-  book.write(:numbered(1), lake, Attempt { upwellings: lake.yesterday, was_helped: true })
-  book.write(:numbered(1), lake, Attempt { upwellings: lake.start, was_helped: true })
+  book.write(:numbered(1), lake, lake.yesterday, is_hint: true)
+  book.write(:numbered(1), lake, lake.start, is_hint: true)
   json.encode(book)
 }
 

@@ -7,7 +7,7 @@ import ./browsing {
 }
 import ./geometry { distance }
 import ./lakes
-import ./logbook { Attempt, Logbook }
+import ./logbook { Logbook }
 
 with test_tabs
 
@@ -107,9 +107,9 @@ type Move = drag | nudge | hint | undo | reset
 test "no move is saved over progress that its tab hasn't seen" {
   set_time_limit(120s)
   (tab, puzzle) = (open_lake(2), lakes.lake(2))
-  var further = puzzle.start, newer = Logbook()
+  var further = copy puzzle.start, newer = Logbook()
   slide(edit further, 2, home_of(2, 2))
-  newer.write(:numbered(2), puzzle, Attempt { upwellings: further })
+  newer.write(:numbered(2), puzzle, further)
   for move in Move.all {
     tab.store(:local, "logbook", none)
     tab.reload()

@@ -45,9 +45,7 @@ pub fn save_if_current(upwellings: Upwellings, is_hint: Bool) -> Bool {
   (played, puzzle, expected) = (@id, @lake, @seen)
   was_written = progress.change(it => {
     is_current = standing_in(it, played, puzzle) == expected
-    if is_current {
-      it.write(played, puzzle, Attempt { upwellings, was_helped: is_hint })
-    }
+    if is_current { it.write(played, puzzle, upwellings, is_hint: is_hint) }
 
     is_current
   })

@@ -17,17 +17,20 @@ pub table Mark | label: Str {
 
 pub Mark is Json
 
-// A lake as the player left it.
+// A lake as the player left it. `was_helped` is true from a hint until the first move after a win.
 pub data Attempt { upwellings: Upwellings, was_helped: Bool = false }
 pub Attempt is Json
+
+// An attempt's `was_helped`, which is all that's kept of it once its lake is removed.
+type WasHelped = Bool
 
 // Other files can't write these fields, so a mark can only come from `write` or the saved text.
 // `has_lost_progress` is true from when something couldn't be read until the next move.
 pub type Logbook {
   pub readonly last_lake: LakeId = :numbered(1),
-  // The lakes that were taken off the list, and whether a hint still counts against each. They're
-  // saved ahead of the marks, so that a text that's cut short can't put one back by its mark.
-  removed: Map<LakeId, Bool> = Map(),
+  // The lakes that were taken off the list. They're saved ahead of the marks, so that a text that's
+  // cut short can't put one back by its mark.
+  removed: Map<LakeId, WasHelped> = Map(),
   attempts: Map<LakeId, Attempt> = Map(),
   marks: Map<LakeId, Mark> = Map(),
   pub readonly has_lost_progress: Bool = false,
@@ -59,11 +62,18 @@ pub fn Logbook.new() -> Logbook {
 
 pub fn Logbook.mark(self, id: LakeId) -> Mark { @marks.get(id) else :unmatched }
 
-// It judges the attempt itself, so no caller can have a mark saved for a lake that isn't matched.
-pub fn Logbook.write(edit self, id: LakeId, lake: Lake, attempt: Attempt) {
+// Saves a move. It judges the layout itself, so no caller can have a mark saved for a lake that
+// isn't matched.
+pub fn Logbook.write(
+  edit self,
+  id: LakeId,
+  lake: Lake,
+  upwellings: Upwellings,
+  is_hint: Bool = false,
+) {
   spec was = (old self).mark(id)
-  spec is_helped = attempt.was_helped or (old self).owes_hint(id, lake)
-  claim if not lake.is_won_by(attempt.upwellings) {
+  spec is_helped = is_hint or (old self).owes_hint(id, lake)
+  claim if not lake.is_won_by(upwellings) {
     @mark(id) == was
   } else if is_helped and was != :unaided {
     @mark(id) == :helped
@@ -77,7 +87,7 @@ pub fn Logbook.write(edit self, id: LakeId, lake: Lake, attempt: Attempt) {
   }
 
   claim @last_lake == id and not @has_lost_progress
-  claim @attempts.get(id) == Attempt { ..attempt, was_helped: is_helped }
+  claim @attempts.get(id) == Attempt { upwellings, was_helped: is_helped }
   claim every each: LakeId {
     @is_listed(each) == (each == id or (old self).is_listed(each))
   }
@@ -91,19 +101,19 @@ pub fn Logbook.write(edit self, id: LakeId, lake: Lake, attempt: Attempt) {
     other == id or @attempts.get(other) == (old @attempts).get(other)
   }
 
-  was_helped = attempt.was_helped or @owes_hint(id, lake)
+  was_helped = is_hint or @owes_hint(id, lake)
   @last_lake = id
   @has_lost_progress = false
   _ = @removed.swap_remove(id)
-  @attempts[id] = Attempt { ..attempt, was_helped }
+  @attempts[id] = Attempt { upwellings, was_helped }
   earned: Mark = if was_helped { :helped } else { :unaided }
-  if lake.is_won_by(attempt.upwellings) and Int(earned) > Int(@mark(id)) { @marks[id] = earned }
+  if lake.is_won_by(upwellings) and Int(earned) > Int(@mark(id)) { @marks[id] = earned }
 }
 
 // A hint counts until the lake is won, even if it was taken in another tab. Its anchor gives it
 // away even if damage has cleared `was_helped`.
 fn Logbook.owes_hint(self, id: LakeId, lake: Lake) -> Bool {
-  saved = @attempts.get(id) else return @removed.get(id) == true
+  saved = @attempts.get(id) else return @removed.get(id) is some(was_helped) and was_helped
   has_hint_anchor =
     saved.upwellings.all.any(each => each.is_anchored and not lake.start.all.has(each))
   (saved.was_helped or has_hint_anchor) and not lake.is_won_by(saved.upwellings)
@@ -129,8 +139,8 @@ pub fn Logbook.remove(edit self, code: Str) {
   claim @last_lake == old @last_lake and @has_lost_progress == old @has_lost_progress
 
   id = LakeId.made(code)
-  is_hint_owed = id.lake() is some(lake) and @owes_hint(id, lake) and not @has_misfit(id, lake)
-  @removed[id] = is_hint_owed
+  was_helped = id.lake() is some(lake) and @owes_hint(id, lake) and not @has_misfit(id, lake)
+  @removed[id] = was_helped
   _ = @attempts.swap_remove(id)
 }
 

@@ -6,14 +6,14 @@ import ./upwellings { Upwelling }
 test "a lake keeps its best mark" {
   var book = Logbook()
   lake = lakes.lake(1)
-  for (upwellings, was_helped, mark) in [
+  for (upwellings, is_hint, mark) in [
     (lake.start, false, Mark.unmatched),
     (lake.yesterday, true, Mark.helped),
     (lake.start, false, Mark.helped),
     (lake.yesterday, false, Mark.unaided),
     (lake.yesterday, true, Mark.unaided),
   ] {
-    book.write(:numbered(1), lake, Attempt { upwellings, was_helped })
+    book.write(:numbered(1), lake, upwellings, is_hint: is_hint)
     expect book.mark(:numbered(1)) == mark
   }
 }
@@ -22,7 +22,7 @@ test "a lake keeps its best mark" {
 fn is_resumed(list: [Upwelling]) -> Bool {
   upwellings = Upwellings.of(list) else panic("these upwellings don't fit")
   var book = Logbook()
-  book.write(:numbered(1), lakes.lake(1), Attempt { upwellings })
+  book.write(:numbered(1), lakes.lake(1), upwellings)
   book.resume(:numbered(1), lakes.lake(1)).upwellings == upwellings
 }
 
@@ -38,7 +38,7 @@ test "made lakes that differ only by name keep their progress apart" {
   (ash, basalt) = (made("Ash"), made("Basalt"))
   lake = lake_of(ash)
   var written = Logbook()
-  written.write(ash, lake, Attempt { upwellings: lake.yesterday })
+  written.write(ash, lake, lake.yesterday)
   book = Logbook.read(json.encode(written))
   expect book == written and book.last_lake == ash and book.mark(ash) == :unaided
   expect book.mark(basalt) == :unmatched and book.resume(basalt, lake).upwellings == lake.start
@@ -68,12 +68,12 @@ test "playing and removing three lakes goes as a plain model says" (deeds: List<
     edit it = model[which]
     match deed {
       :move | :hint => {
-        book.write(id, lake, Attempt { upwellings: astray, was_helped: deed == :hint })
+        book.write(id, lake, astray, is_hint: deed == :hint)
         it = Expected { ..it, upwellings: astray, is_listed: true }
         if deed == :hint { it.has_hint = true }
       }
       :win => {
-        book.write(id, lake, Attempt { upwellings: lake.yesterday })
+        book.write(id, lake, lake.yesterday)
         mark: Mark = if it.has_hint and it.mark != :unaided { :helped } else { :unaided }
         it = Expected { upwellings: lake.yesterday, is_listed: true, mark }
       }
@@ -91,5 +91,15 @@ test "playing and removing three lakes goes as a plain model says" (deeds: List<
       expect book.mark(made(name)) == model[i].mark
       expect book.resume(made(name), lake).upwellings == model[i].upwellings
     }
+  }
+}
+
+test "a removal is saved as just whether a hint still counts" {
+  (ash, lake) = (made("Ash"), lake_of(made("Ash")))
+  for is_hint in [false, true] {
+    var book = Logbook()
+    book.write(ash, lake, lake.start, is_hint: is_hint)
+    book.remove(code_for("Ash"))
+    expect json.parse(json.encode(book)).at("removed").json() == "[[{json.encode(ash)},{is_hint}]]"
   }
 }

@@ -9,7 +9,7 @@ import ./browsing {
 import ./draft { Draft }
 import ./helpers { code_for, fullest, lake_of, made, triangle }
 import ./lake_id { LakeId }
-import ./logbook { Attempt, Logbook }
+import ./logbook { Logbook }
 
 with test_tabs
 
@@ -246,7 +246,7 @@ test "wherever a lake is removed from, only its link leads back to it, unless it
   for last in [ash, three] {
     var book = Logbook()
     for id in [three, ash, basalt, last] {
-      book.write(id, lake_of(id), Attempt { upwellings: lake_of(id).start, was_helped: true })
+      book.write(id, lake_of(id), lake_of(id).start, is_hint: true)
     }
 
     for (opened, is_covered) in [(ash, false), (ash, true), (basalt, false), (basalt, true)] {
@@ -326,9 +326,7 @@ test "the keyboard keeps its place in a long list" {
   set_time_limit(180s)
   (lake, names) = (lake_of(made("")), List.filled_by(500, i => "Try {i.zero_pad(3)}"))
   var book = Logbook()
-  for name in names {
-    book.write(made(name), lake, Attempt { upwellings: lake.start })
-  }
+  for name in names { book.write(made(name), lake, lake.start) }
 
   tab = open_saved(json.encode(book))
   tab.click("Played lakes")

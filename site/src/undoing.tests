@@ -6,7 +6,6 @@ import vectors { vec2 }
 import ./browsing { drag, is_won, open_lake, saved_book }
 import ./geometry { Point }
 import ./lakes { LakeNumber }
-import ./logbook { Attempt }
 import ./sliding { slide }
 import ./upwellings { Upwellings }
 
@@ -45,7 +44,7 @@ fn save_elsewhere(
   is_heard: Bool = true,
 ) {
   var book = saved_book(tab)
-  book.write(:numbered(number), lakes.lake(number), Attempt { upwellings })
+  book.write(:numbered(number), lakes.lake(number), upwellings)
   tab.store(:local, "logbook", json.encode(book), is_heard: is_heard)
 }
 

@@ -8,10 +8,10 @@ test "made lakes are listed once each, those without a mark first, and then by n
     ("cinder", false), ("火", false), ("", false),
   ] {
     upwellings = if is_won { lake.yesterday } else { lake.start }
-    book.write(made(name), lake, Attempt { upwellings, was_helped: name == "ash" })
+    book.write(made(name), lake, upwellings, is_hint: name == "ash")
   }
 
-  book.write(:numbered(13), lake, Attempt { upwellings: lake.start })
+  book.write(:numbered(13), lake, lake.start)
   book.visit(made("Only seen"))
   expect listed_names(book)
     == ["cinder", "Unnamed Lake", "Zinc", "火", "Amber", "Åsa", "ash", "Basalt"]

@@ -5,7 +5,7 @@ part of logbook
 pub fn Logbook.read(text: Str) -> Logbook {
   Logbook.if_sound(text) else Logbook.salvaged(
     find_last_lake(text),
-    find_entries<Bool>(text, "removed"),
+    find_entries<WasHelped>(text, "removed"),
     find_entries<Attempt>(text, "attempts"),
     find_entries<Mark>(text, "marks"),
   )
@@ -25,7 +25,7 @@ data Saved<T> { id: LakeId, value: T? }
 // the layout that fits.
 fn Logbook.salvaged(
   last_lake: LakeId?,
-  removals: [Saved<Bool>],
+  removals: [Saved<WasHelped>],
   attempts: [Saved<Attempt>],
   marks: [Saved<Mark>],
 ) -> Logbook {
@@ -55,8 +55,8 @@ fn Logbook.salvaged(
 
   // Each removal that was read is kept, and there are no others.
   claim every saved in removals { saved.value is none or result.is_removed(saved.id) }
-  claim every id, owes_hint in result.removed {
-    any saved in removals { saved.id == id and saved.value == owes_hint }
+  claim every id, was_helped in result.removed {
+    any saved in removals { saved.id == id and saved.value == was_helped }
   }
 
   var book = Logbook { last_lake: last_lake else :numbered(1), has_lost_progress: true }

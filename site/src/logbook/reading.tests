@@ -132,7 +132,7 @@ test "a number that's no lake's is damage in a logbook of the first version too"
 fn mixed_logbook() -> Logbook {
   var book = Logbook()
   for id in [made(`"marks"`), LakeId.numbered(1), made(`"],[2,`)] {
-    book.write(id, lake_of(id), Attempt { upwellings: lake_of(id).yesterday, was_helped: true })
+    book.write(id, lake_of(id), lake_of(id).yesterday, is_hint: true)
   }
 
   book
@@ -191,9 +191,7 @@ test "made lakes keep their entries in a logbook that's cut short, or whose vers
 fn text_with_removal() -> Text {
   var book = Logbook()
   lake = lake_of(made(""))
-  for name in ["Ash", "Basalt"] {
-    book.write(made(name), lake, Attempt { upwellings: lake.yesterday })
-  }
+  for name in ["Ash", "Basalt"] { book.write(made(name), lake, lake.yesterday) }
 
   book.remove(code_for("Ash"))
   json.encode(book)
