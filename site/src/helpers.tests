@@ -72,12 +72,8 @@ pub fn fullest() -> Pattern {
   pattern_of(upwellings.all, clouds: [(-30, -270), (120, -120), (170, 190)])
 }
 
-pub fn code_for(name: Str, pattern: Pattern = triangle()) -> Text {
-  code_of(Draft { name, pattern })
-}
-
 pub fn made(name: Str, pattern: Pattern = triangle()) -> LakeId {
-  :made(code_for(name, pattern: pattern))
+  :made(code_of(Draft { name, pattern }))
 }
 
 pub fn lake_of(id: LakeId) -> Lake { id.lake() else panic("this lake isn't fair") }

@@ -9,6 +9,8 @@ import ./maker { Lake, Style }
 pub type LakeId = numbered(LakeNumber) | made(Text)
 pub LakeId is Json { tag = :untagged }
 
+pub type MadeLakeId = LakeId where it is :made(_)
+
 // This is far quicker than making the lake, and finds any damage that wasn't done on purpose.
 pub fn LakeId.is_intact(self) -> Bool { self is not :made(code) or draft_in(code) is not none }
 

@@ -2,7 +2,7 @@
 import icons { Icon }
 import widgets/dialog
 import ./in_play
-import ./lake_id { LakeId }
+import ./lake_id { LakeId, MadeLakeId }
 import ./lakes { LakeNumber, last_lake, named_lakes }
 import ./navigation
 import ./progress
@@ -51,23 +51,23 @@ view PlayedLakes() {
 
   <button class="recall" aria-haspopup="dialog" on.click={@is_open = true}>"Played lakes"</button>
   if @is_open {
-    (codes, numbers) = (progress.book.played_made_lakes(), progress.book.played_wild_lakes())
+    (made_lakes, numbers) = (progress.book.played_made_lakes(), progress.book.played_wild_lakes())
     <dialog.Dialog class="played" aria-label="Lakes you've played" on.close={@is_open = false}>
       <header>
         <h2>"Lakes you've played"</h2>
         <button on.click={@is_open = false}>"Close"</button>
       </header>
       <div class="lists" tabindex="-1">
-        if codes.is_empty() and numbers.is_empty() {
+        if made_lakes.is_empty() and numbers.is_empty() {
           <p>"Each made or wild lake that you make a move in will appear here."</p>
         }
-        if not codes.is_empty() {
+        if not made_lakes.is_empty() {
           <h3>"Made lakes"</h3>
           <ul class="made">
-            for row, code in codes key code {
+            for row, id in made_lakes key id {
               <li>
-                <MadeLakeButton id={:made(code)} row={row} on.open={@is_open = false}/>
-                <RemoveButton code={code} row={row}/>
+                <MadeLakeButton id={id} row={row} on.open={@is_open = false}/>
+                <RemoveButton id={id} row={row}/>
               </li>
             }
           </ul>
@@ -85,7 +85,7 @@ view PlayedLakes() {
   }
 }
 
-view MadeLakeButton(id: LakeId, row: Int, on.open) {
+view MadeLakeButton(id: MadeLakeId, row: Int, on.open) {
   live mark = progress.book.mark(id)
   live story = id.story()
 
@@ -106,8 +106,8 @@ view MadeLakeButton(id: LakeId, row: Int, on.open) {
   </button>
 }
 
-view RemoveButton(code: Str, row: Int) {
-  live story = LakeId.made(code).story()
+view RemoveButton(id: MadeLakeId, row: Int) {
+  live story = id.story()
 
   action ask() {
     skip if running
@@ -120,7 +120,7 @@ view RemoveButton(code: Str, row: Int) {
     )
 
     if not is_sure { return }
-    removing.remove_lake(code)
+    removing.remove_lake(id)
 
     // The keyboard goes to the row that takes this one's place, or to the last.
     count = progress.book.played_made_lakes().size

@@ -1,7 +1,7 @@
 // What's kept between visits, and the rules about marks and hints.
 import json { Json }
 import unicode
-import ./lake_id { LakeId }
+import ./lake_id { LakeId, MadeLakeId }
 import ./lakes { LakeNumber, named_lakes }
 import ./maker { Lake }
 import ./upwellings { Upwellings }
@@ -121,24 +121,22 @@ fn Logbook.owes_hint(self, id: LakeId, lake: Lake) -> Bool {
 
 // Takes a made lake off the list, and back to its start. As after Reset, it keeps its mark, and a
 // hint still counts against it.
-pub fn Logbook.remove(edit self, code: Str) {
-  spec gone = LakeId.made(code)
-  claim not @is_listed(gone)
-  claim if gone.lake() is some(lake) {
-    @resume(gone, lake).upwellings == lake.start
-      and @owes_hint(gone, lake)
-        == ((old self).owes_hint(gone, lake) and not (old self).has_misfit(gone, lake))
+pub fn Logbook.remove(edit self, id: MadeLakeId) {
+  claim not @is_listed(id)
+  claim if id.lake() is some(lake) {
+    @resume(id, lake).upwellings == lake.start
+      and @owes_hint(id, lake)
+        == ((old self).owes_hint(id, lake) and not (old self).has_misfit(id, lake))
   }
 
   claim every other: LakeId {
-    other == gone
+    other == id
       or (@attempts.get(other) == (old @attempts).get(other)
         and @removed.get(other) == (old @removed).get(other))
   }
 
   claim @last_lake == old @last_lake and @has_lost_progress == old @has_lost_progress
 
-  id = LakeId.made(code)
   was_helped = id.lake() is some(lake) and @owes_hint(id, lake) and not @has_misfit(id, lake)
   @removed[id] = was_helped
   _ = @attempts.swap_remove(id)

@@ -1,6 +1,6 @@
 import json
 import ./geometry { Spot }
-import ./helpers { code_for, lake_of, loose, loose_at, made, triangle }
+import ./helpers { lake_of, loose, loose_at, made, triangle }
 import ./upwellings { Upwelling }
 
 test "a lake keeps its best mark" {
@@ -44,9 +44,7 @@ test "made lakes that differ only by name keep their progress apart" {
   expect book.mark(basalt) == :unmatched and book.resume(basalt, lake).upwellings == lake.start
 }
 
-fn listed_names(book: Logbook) -> List<Text> {
-  book.played_made_lakes().map(code => LakeId.made(code).story().name)
-}
+fn listed_names(book: Logbook) -> List<Text> { book.played_made_lakes().map(id => id.story().name) }
 
 type Deed = move | hint | win | look | remove | reload | damage
 type Which = Int where 0 <= it <= 2
@@ -79,7 +77,7 @@ test "playing and removing three lakes goes as a plain model says" (deeds: List<
       }
       :look => book.visit(id)
       :remove => {
-        book.remove(code_for(names[which]))
+        book.remove(id)
         it = Expected { ..it, upwellings: lake.start, is_listed: false }
       }
       :reload => book = Logbook.if_sound(json.encode(book)) else panic("it was just saved")
@@ -99,7 +97,7 @@ test "a removal is saved as just whether a hint still counts" {
   for is_hint in [false, true] {
     var book = Logbook()
     book.write(ash, lake, lake.start, is_hint: is_hint)
-    book.remove(code_for("Ash"))
+    book.remove(ash)
     expect json.parse(json.encode(book)).at("removed").json() == "[[{json.encode(ash)},{is_hint}]]"
   }
 }

@@ -1,15 +1,14 @@
 // Taking a made lake off Played lakes.
 import ./game
 import ./in_play
-import ./lake_id { LakeId }
+import ./lake_id { LakeId, MadeLakeId }
 import ./navigation
 import ./progress
 
-pub fn remove_lake(code: Str) {
-  id = LakeId.made(code)
+pub fn remove_lake(id: MadeLakeId) {
   successor: LakeId = if navigation.place is :lake(shown) { shown } else { :numbered(1) }
   progress.change(it => {
-    it.remove(code)
+    it.remove(id)
 
     // An address that names no lake mustn't lead back to it, unless it's showing.
     if it.last_lake == id { it.visit(successor) }

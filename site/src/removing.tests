@@ -7,7 +7,7 @@ import ./browsing {
   saved_draft, start_of,
 }
 import ./draft { Draft }
-import ./helpers { code_for, fullest, lake_of, made, triangle }
+import ./helpers { fullest, lake_of, made, triangle }
 import ./lake_id { LakeId }
 import ./logbook { Logbook }
 
@@ -132,7 +132,7 @@ test "a tab that missed a removal can't undo its way back onto the list" {
   make_move(tab, made("Ash"))
   tab.click("Reset")
   var book = Logbook.read(tab.stored(:local, "logbook") else "")
-  book.remove(code_for("Ash"))
+  book.remove(made("Ash"))
   tab.store(:local, "logbook", json.encode(book), is_heard: false)
   tab.click("Undo")
   expect is_at_start(tab, made("Ash")) and listed(tab) == []
@@ -261,7 +261,7 @@ test "wherever a lake is removed from, only its link leads back to it, unless it
       // Nothing else that's saved has changed.
       home: LakeId = if last != ash { last } else if is_covered { :numbered(1) } else { opened }
       var expected = copy book
-      expected.remove(code_for("Ash"))
+      expected.remove(made("Ash"))
       expected.visit(home)
       expect Logbook.read(tab.stored(:local, "logbook") else "") == expected
       tab.visit("/")

@@ -35,15 +35,14 @@ pub fn Logbook.played_wild_lakes(self) -> List<LakeNumber> {
   unmarked + marked
 }
 
-// Their codes. Those without a mark come first, and each group is in order of name.
-pub fn Logbook.played_made_lakes(self) -> List<Text> {
-  claim every code: Text {
-    result.has(code)
-      == ((@attempts.has(:made(code)) or @marks.has(:made(code))) and not @removed.has(:made(code)))
+// Those without a mark come first, and each group is in order of name.
+pub fn Logbook.played_made_lakes(self) -> List<MadeLakeId> {
+  claim every id: MadeLakeId {
+    result.has(id) == ((@attempts.has(id) or @marks.has(id)) and not @removed.has(id))
   }
 
   claim every i in 1..result.size {
-    (a, b) = (LakeId.made(result[i - 1]), LakeId.made(result[i]))
+    (a, b) = (result[i - 1], result[i])
     if (@mark(a) == :unmatched) == (@mark(b) == :unmatched) {
       alphabetical(a.story().name) <= alphabetical(b.story().name)
     } else {
@@ -51,12 +50,13 @@ pub fn Logbook.played_made_lakes(self) -> List<Text> {
     }
   }
 
+  // Lakes of one name go by their codes.
   rows = @made_codes().filter(code => not @is_removed(:made(code))).map(code => {
     id = LakeId.made(code)
     (@mark(id) != :unmatched, alphabetical(id.story().name), code)
   })
 
-  rows.sorted().map(row => row.2)
+  rows.sorted().map(row => LakeId.made(row.2))
 }
 
 fn Logbook.made_codes(self) -> List<Text> {

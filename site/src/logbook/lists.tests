@@ -1,4 +1,4 @@
-import ../helpers { code_for, lake_of, made, triangle }
+import ../helpers { lake_of, made, triangle }
 
 test "made lakes are listed once each, those without a mark first, and then by name" {
   var book = Logbook()
@@ -18,12 +18,12 @@ test "made lakes are listed once each, those without a mark first, and then by n
 }
 
 test "a lake that's listed only by a damaged entry, or that can't be opened, can be removed" {
-  (ash, stub) = (code_for("Ash"), code_for("Stub", pattern: triangle(clouds: [(0, 290)])))
+  (ash, stub) = (made("Ash"), made("Stub", pattern: triangle(clouds: [(0, 290)])))
   var book = Logbook.read(
     json.fill(`{"stet_version":2,"attempts":[[?,null]],"marks":[[?,"helped"]]}`, ash, stub)
   )
 
   expect listed_names(book) == ["Ash", "Stub"]
-  for code in [ash, stub] { book.remove(code) }
+  for id in [ash, stub] { book.remove(id) }
   expect listed_names(book) == [] and book.has_lost_progress
 }

@@ -1,4 +1,4 @@
-import ../helpers { code_for, lake_of, made }
+import ../helpers { lake_of, made }
 
 // The saved text of a logbook, in parts that can each be damaged. It's the last lake, then the
 // layouts of three lakes, and then the marks of three.
@@ -193,7 +193,7 @@ fn text_with_removal() -> Text {
   lake = lake_of(made(""))
   for name in ["Ash", "Basalt"] { book.write(made(name), lake, lake.yesterday) }
 
-  book.remove(code_for("Ash"))
+  book.remove(made("Ash"))
   json.encode(book)
 }
 
