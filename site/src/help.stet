@@ -37,11 +37,11 @@ pub view Help() {
         </p>
         <h3>"Workshop keys"</h3>
         <p>"The arrows nudge what's in the white circle by 1 unit, or by 20 with Shift."</p>
-        <shortcuts.Sheet commands={keys.listed_edits}/>
+        <shortcuts.Sheet commands={keys.workshop_keys.listed}/>
       } else {
         <h3>"Keys"</h3>
         <p>"The arrows nudge the upwelling in the white circle, and go farther with Shift."</p>
-        <shortcuts.Sheet commands={keys.listed}/>
+        <shortcuts.Sheet commands={keys.game_keys.listed}/>
       }
       <button class="primary" on.click={@is_open = false}>"Back to the lake"</button>
     </dialog.Dialog>

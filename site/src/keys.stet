@@ -6,17 +6,28 @@ import ./game
 import ./navigation
 import ./workshop
 
-pub type Action = choose_next | nudge(x: F64, y: F64) | guides | hint | undo | cancel
+// The help shows the keys that are `listed`. The others need something to be chosen, so the arrows
+// scroll the page as usual while there's nothing for them to move.
+pub data Keymap<T> { listed: List<Command<T>>, for_chosen: List<Command<T>> }
 
-pub const listed: List<Command<Action>> = [
-  Command { id: :choose_next, label: "Choose the next upwelling", keys: "n" },
-  Command { id: :guides, label: "Show or hide the guides", keys: "g" },
-  Command { id: :hint, label: "Take a hint", keys: "h" },
-  Command { id: :undo, label: "Undo", keys: "mod+z" },
-  Command { id: :cancel, label: "Cancel a drag", keys: "escape" },
-]
+fn Keymap.commands<T: Copy + Owned>(self, has_chosen: Bool) -> List<Command<T>> {
+  if has_chosen { @listed + @for_chosen } else { @listed }
+}
 
-pub type Edit =
+pub type GameKey = choose_next | nudge(x: F64, y: F64) | guides | hint | undo | cancel
+
+pub const game_keys: Keymap<GameKey> = Keymap {
+  listed: [
+    Command { id: :choose_next, label: "Choose the next upwelling", keys: "n" },
+    Command { id: :guides, label: "Show or hide the guides", keys: "g" },
+    Command { id: :hint, label: "Take a hint", keys: "h" },
+    Command { id: :undo, label: "Undo", keys: "mod+z" },
+    Command { id: :cancel, label: "Cancel a drag", keys: "escape" },
+  ],
+  for_chosen: arrows(4.0, 24.0, (x, y) => GameKey.nudge(x, y)),
+}
+
+pub type WorkshopKey =
   | choose_next
   | nudge(x: F64, y: F64)
   | add_upwelling
@@ -27,16 +38,21 @@ pub type Edit =
   | undo
   | cancel
 
-pub const listed_edits: List<Command<Edit>> = [
-  Command { id: :choose_next, label: "Choose the next upwelling or cloud", keys: "n" },
-  Command { id: :add_upwelling, label: "Add an upwelling", keys: "u" },
-  Command { id: :add_cloud, label: "Add a cloud", keys: "c" },
-  Command { id: :anchor, label: "Anchor or free the chosen one", keys: "a" },
-  Command { id: :remove, label: "Remove the chosen one", keys: "delete" },
-  Command { id: :junctions, label: "Sketch junctions or cracks", keys: "j" },
-  Command { id: :undo, label: "Undo", keys: "mod+z" },
-  Command { id: :cancel, label: "Cancel a drag", keys: "escape" },
-]
+pub const workshop_keys: Keymap<WorkshopKey> = Keymap {
+  listed: [
+    Command { id: :choose_next, label: "Choose the next upwelling or cloud", keys: "n" },
+    Command { id: :add_upwelling, label: "Add an upwelling", keys: "u" },
+    Command { id: :add_cloud, label: "Add a cloud", keys: "c" },
+    Command { id: :anchor, label: "Anchor or free the chosen one", keys: "a" },
+    Command { id: :remove, label: "Remove the chosen one", keys: "delete" },
+    Command { id: :junctions, label: "Sketch junctions or cracks", keys: "j" },
+    Command { id: :undo, label: "Undo", keys: "mod+z" },
+    Command { id: :cancel, label: "Cancel a drag", keys: "escape" },
+  ],
+  // One unit can make a draft fair. A Mac's Delete key sends Backspace.
+  for_chosen: arrows(1.0, 20.0, (x, y) => WorkshopKey.nudge(x, y))
+    + [Command { id: WorkshopKey.remove, label: "", keys: "backspace" }],
+}
 
 const directions = [("left", -1.0, 0.0), ("right", 1.0, 0.0), ("up", 0.0, -1.0), ("down", 0.0, 1.0)]
 
@@ -52,15 +68,8 @@ fn arrows<T: Owned>(
   ])
 }
 
-const game_arrows = arrows(4.0, 24.0, (x, y) => Action.nudge(x, y))
-
-// One unit can make a draft fair. A Mac's Delete key sends Backspace.
-const piece_keys = arrows(1.0, 20.0, (x, y) => Edit.nudge(x, y))
-  + [Command { id: Edit.remove, label: "", keys: "backspace" }]
-
-// The arrows scroll the page as usual while there's nothing for them to move.
-live commands = if game.chosen is none or game.has_won() { listed } else { listed + game_arrows }
-live edits = if workshop.chosen is none { listed_edits } else { listed_edits + piece_keys }
+live game_commands = game_keys.commands(game.chosen is not none and not game.has_won())
+live workshop_commands = workshop_keys.commands(workshop.chosen is not none)
 
 var listener = Listener()
 
@@ -73,7 +82,7 @@ pub fn press(event: KeyEvent) {
 pub fn is_in_read_only_box() -> Bool { document.active_element?.matches("[readonly]") == true }
 
 fn press_in_game(event: KeyEvent) {
-  command = @listener.press(event, @commands) else return
+  command = @listener.press(event, @game_commands) else return
   match command {
     :choose_next => game.choose_next()
     :nudge(x, y) => game.nudge(vec2(x, y))
@@ -86,7 +95,7 @@ fn press_in_game(event: KeyEvent) {
 }
 
 fn press_in_workshop(event: KeyEvent) {
-  command = @listener.press(event, @edits) else return
+  command = @listener.press(event, @workshop_commands) else return
   if event.repeat and command is :add_upwelling | :add_cloud | :anchor | :junctions { return }
   match command {
     :choose_next => workshop.choose_next()

@@ -157,7 +157,7 @@ test "no key in any text box changes the pattern, and none in a read-only box ch
     "ctrl+shift+z", "ctrl+y", "ctrl+x", "ctrl+v", "ctrl+a", "home", "enter", "space",
   ]
   all_keys =
-    (listed_edits + piece_keys).map(command => command.keys.replace("mod", "ctrl")) + browser_keys
+    workshop_keys.commands(true).map(command => command.keys.replace("mod", "ctrl")) + browser_keys
 
   // The workshop has a step to undo, and the browser has typing to undo and redo.
   tab = open_draft(triangle())
