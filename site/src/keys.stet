@@ -1,5 +1,4 @@
 // Playing, and making a lake, by keyboard.
-import browser
 import vectors { vec2 }
 import widgets/shortcuts { Command, Listener }
 import ./game
@@ -74,12 +73,8 @@ live workshop_commands = workshop_keys.commands(workshop.chosen is not none)
 var listener = Listener()
 
 pub fn press(event: KeyEvent) {
-  // The listener leaves a text field its keys, but a read-only one isn't reported as one.
-  key = KeyEvent { ..event, in_text_field: event.in_text_field or is_in_read_only_box() }
-  if navigation.is_in_workshop { press_in_workshop(key) } else { press_in_game(key) }
+  if navigation.is_in_workshop { press_in_workshop(event) } else { press_in_game(event) }
 }
-
-pub fn is_in_read_only_box() -> Bool { document.active_element?.matches("[readonly]") == true }
 
 fn press_in_game(event: KeyEvent) {
   command = @listener.press(event, @game_commands) else return

@@ -65,14 +65,29 @@ pub view Sending() {
           "The browser wouldn't copy it, so copy it from here."
         }
       </p>
-      <textarea
-        id="link"
-        readonly
-        aria-label="Link"
-        rows="2"
-        value={copying.link}
-        on.focus={document.element("textarea#link").select()}
-      ></textarea>
+      <LinkBox link={copying.link}/>
     }
   </div>
+}
+
+// Keys that are pressed here belong to the box, and change neither the draft nor its name.
+view LinkBox(link: Str) {
+  <textarea
+    id="link"
+    readonly
+    aria-label="Link"
+    rows="2"
+    value={link}
+    on.focus={document.element("textarea#link").select()}
+    // The shortcuts leave a text field every key but Escape, but don't see a read-only box as one.
+    on.keydown={if event.key != "Escape" { event.stop_propagation() }}
+    on.mount={refuse_edits_while_focused()}
+  ></textarea>
+}
+
+// The browser's own Undo and Redo edit the last field that was typed in, from any other.
+fn refuse_edits_while_focused() {
+  document.on_beforeinput(input => {
+    if document.active_element?.matches("#link") == true { input.prevent_default() }
+  })
 }

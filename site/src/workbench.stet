@@ -1,6 +1,5 @@
 // The words and controls beside the draft.
 import icons { Icon }
-import ./keys
 import ./sending { Sending }
 import ./workshop
 
@@ -28,8 +27,6 @@ pub view Workbench() {
         placeholder="Unnamed Lake"
         value="{workshop.draft.name}"
         on.input={workshop.rename(value)}
-        // The browser's own Undo and Redo edit the last field that was typed in, from any other.
-        on.beforeinput={if keys.is_in_read_only_box() { event.prevent_default() }}
       />
     </label>
     <Sending/>
