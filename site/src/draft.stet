@@ -3,8 +3,7 @@ import json { Json }
 import unicode
 import ./crust { Crust }
 import ./geometry { Disc, Point, Spot, lake_radius }
-import ./maker { Style, cloud_radius }
-import ./sketch { Sketch }
+import ./sketch { Sketch, Style, cloud_radius }
 import ./sliding { slide }
 import ./upwellings { Upwelling, Upwellings }
 

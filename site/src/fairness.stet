@@ -3,7 +3,8 @@ import random
 import ./crust { Crust, Plate }
 import ./draft { Pattern }
 import ./geometry { Point, Segment, Spot, distance }
-import ./maker { Lake, has_clue, scatter, shortest_crack, spacing }
+import ./lake { Lake, has_clue, ring_spacing, shortest_crack, upwelling_spacing }
+import ./maker { scatter }
 import ./sketch { Sketch }
 import ./upwellings { Upwellings }
 
@@ -95,7 +96,7 @@ fn close_rings(rings: [Point]) -> List<Flaw> {
   var flaws = List<Flaw>()
   for i, to in rings {
     for from in rings[..i] {
-      if distance(from, to) < shortest_crack { flaws.push(:close_rings(Segment { from, to })) }
+      if distance(from, to) < ring_spacing { flaws.push(:close_rings(Segment { from, to })) }
     }
   }
 
@@ -112,7 +113,7 @@ fn close_upwellings(upwellings: Upwellings) -> List<Flaw> {
   var flaws = List<Flaw>()
   for i, each in upwellings.all {
     for other in upwellings.all[..i] {
-      if each.spot.squared_distance(other.spot) < spacing * spacing {
+      if each.spot.squared_distance(other.spot) < upwelling_spacing * upwelling_spacing {
         flaws.push(:close_upwellings(Segment { from: other.spot.point(), to: each.spot.point() }))
       }
     }

@@ -2,8 +2,8 @@ import random
 import vectors { vec2 }
 import ./crust { Crust }
 import ./helpers { Offset, crowd, loose_at }
+import ./lake { Lake }
 import ./lakes
-import ./maker { Lake }
 import ./sliding { slide }
 
 // Its three cracks meet at (0, 75), and one runs straight up from there.

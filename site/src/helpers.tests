@@ -2,9 +2,9 @@
 import ./crust { Crust }
 import ./draft { Draft, Pattern }
 import ./geometry { Spot, distance }
+import ./lake { Lake }
 import ./lake_id { LakeId }
 import ./links { code_of }
-import ./maker { Lake }
 import ./sketch { Sketch }
 import ./upwellings { Upwelling, Upwellings }
 

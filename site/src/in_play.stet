@@ -1,7 +1,7 @@
 // The lake in play, kept in step with the logbook, which other tabs write too.
+import ./lake { Lake }
 import ./lake_id { LakeId }
 import ./logbook { Attempt, Logbook }
-import ./maker { Lake }
 import ./navigation
 import ./progress
 import ./upwellings { Upwellings }

@@ -1,9 +1,10 @@
 // What names a lake, in an address and in the logbook.
 import json { Json }
 import ./fairness { judge }
+import ./lake { Lake }
 import ./lakes { Entry, LakeNumber }
 import ./links { draft_in }
-import ./maker { Lake, Style }
+import ./sketch { Style }
 
 // A made lake's code holds all of it, so two that differ in anything have different ids.
 pub type LakeId = numbered(LakeNumber) | made(Text)

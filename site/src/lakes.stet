@@ -1,5 +1,7 @@
 // The lakes, by number. Twelve have names and lessons, and the rest are wild.
-import ./maker { Lake, Recipe, Style }
+import ./lake { Lake }
+import ./maker { Recipe }
+import ./sketch { Style }
 
 pub const last_lake = 999
 

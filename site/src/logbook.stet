@@ -1,9 +1,9 @@
 // What's kept between visits, and the rules about marks and hints.
 import json { Json }
 import unicode
+import ./lake { Lake }
 import ./lake_id { LakeId, MadeLakeId }
 import ./lakes { LakeNumber, named_lakes }
-import ./maker { Lake }
 import ./upwellings { Upwellings }
 
 part logbook/first_version, logbook/lists, logbook/reading

@@ -1,9 +1,9 @@
 // The logbook as the browser keeps it, and the copy of its text if that's damaged.
 import storage
 import ./game
+import ./lake { Lake }
 import ./lake_id { LakeId }
 import ./logbook { Logbook }
-import ./maker { Lake }
 
 live slot =
   storage.slot("logbook", Logbook(), from_text: read_book, on.outside_change: game.catch_up())

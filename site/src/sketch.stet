@@ -8,6 +8,11 @@ import ./geometry { Disc, Point, Segment, distance }
 // How far a crack or a junction may be from a clue, and still match it.
 pub const tolerance = 20.0
 
+pub const cloud_radius = 125.0
+
+// How much of yesterday's pattern the sketch shows.
+pub type Style = cracks | steam(clouds: Int) | junctions
+
 // A stroke is a crack, or what the steam left of one.
 pub type Clue = stroke(Segment) | junction(Point)
 
