@@ -1,27 +1,42 @@
 // Says in plain words why a draft is unfair.
 import ./fairness { Flaw }
 import ./geometry { Segment }
+import ./lake { ring_spacing, shortest_crack, upwelling_spacing }
 
-// All the flaws of one kind.
+type Rule = long_cracks | long_strokes | rings_apart | upwellings_apart | clues | loose | start
+
+table rule_broken_by(flaw: Flaw) -> Rule {
+  :short_crack(_)      => :long_cracks
+  :short_stroke(_)     => :long_strokes
+  :close_rings(_)      => :rings_apart
+  :close_upwellings(_) => :upwellings_apart
+  :no_clue(_)          => :clues
+  :nothing_loose(_)    => :loose
+  :no_start(_)         => :start
+}
+
+// All the flaws that break one rule.
 pub data Reason { words: Text, flaws: List<Flaw> }
 
 pub fn reasons_for(flaws: [Flaw]) -> List<Reason> {
-  var by_rule = Map<Text, List<Flaw>>()
-  for flaw in flaws { by_rule.get_or_insert(remedy(flaw), []).push(flaw) }
-  by_rule.map((advice, alike) => Reason { words: "{complaint(alike)} {advice}", flaws: alike })
+  var by_rule = Map<Rule, List<Flaw>>()
+  for flaw in flaws { by_rule.get_or_insert(rule_broken_by(flaw), []).push(flaw) }
+  by_rule.map((rule, alike) => Reason { words: "{complaint(alike)} {remedy(rule)}", flaws: alike })
 }
 
 fn complaint(alike: [Flaw]) -> Text {
   is_alone = alike.size == 1
   match alike[0] {
-    :short_crack(line) if is_alone => "A crack is too short, at {units(line, 60.0)} units."
+    :short_crack(line) if is_alone =>
+      "A crack is too short, at {units(line, shortest_crack)} units."
     :short_crack(_) => "Some cracks are too short."
-    :short_stroke(line) if is_alone => "A stroke is too short, at {units(line, 60.0)} units."
+    :short_stroke(line) if is_alone =>
+      "A stroke is too short, at {units(line, shortest_crack)} units."
     :short_stroke(_) => "Some strokes are too short."
-    :close_rings(gap) if is_alone => "Two rings are too close, at {units(gap, 60.0)} units."
+    :close_rings(gap) if is_alone => "Two rings are too close, at {units(gap, ring_spacing)} units."
     :close_rings(_) => "Some rings are too close."
     :close_upwellings(gap) if is_alone =>
-      "Two upwellings are too close, at {units(gap, 160.0)} units."
+      "Two upwellings are too close, at {units(gap, F64(upwelling_spacing))} units."
     :close_upwellings(_) => "Some upwellings are too close."
     :no_clue(_) if is_alone => "A plate has no clue."
     :no_clue(_) => "Some plates have no clue."
@@ -30,15 +45,17 @@ fn complaint(alike: [Flaw]) -> Text {
   }
 }
 
-// No two kinds of flaw have the same one.
-table remedy(flaw: Flaw) -> Str {
-  :short_crack(_)      => "Each needs 60 units, even if the sketch doesn't show it."
-  :short_stroke(_)     => "A cloud has to leave 60 units, or none."
-  :close_rings(_)      => "Rings have to be 60 units apart."
-  :close_upwellings(_) => "Upwellings have to be 160 units apart."
-  :no_clue(_)          => "Each needs a stroke or a ring on its edge."
-  :nothing_loose(_)    => "Free an anchor, so that there's something to move."
-  :no_start(_)         => "Free another upwelling, or move one."
+fn remedy(rule: Rule) -> Text {
+  (length, gap) = (shortest_crack.to_fixed(0), ring_spacing.to_fixed(0))
+  match rule {
+    :long_cracks => "Each needs {length} units, even if the sketch doesn't show it."
+    :long_strokes => "A cloud has to leave {length} units, or none."
+    :rings_apart => "Rings have to be {gap} units apart."
+    :upwellings_apart => "Upwellings have to be {upwelling_spacing} units apart."
+    :clues => "Each needs a stroke or a ring on its edge."
+    :loose => "Free an anchor, so that there's something to move."
+    :start => "Free another upwelling, or move one."
+  }
 }
 
 // It's never rounded up to the limit that it falls short of.
