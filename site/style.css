@@ -296,9 +296,9 @@ canvas.won { cursor: default }
 }
 
 .lakes button:hover { border-color: var(--ash) }
-.lakes .wander { grid-column: span 4 }
-.lakes .lake + .wander { grid-column: span 3 }
-.lakes .recall { grid-column: 2 / -1 }
+.lakes :is(.random-lake, .make-a-lake) { grid-column: span 4 }
+.lakes .lake + :is(.random-lake, .make-a-lake) { grid-column: span 3 }
+.lakes .played-lakes { grid-column: 2 / -1 }
 
 /* A matched lake glows at its rim, and all over if it took no hints. */
 .lakes .mark-helped {

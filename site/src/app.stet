@@ -6,7 +6,7 @@ import ./keys
 import ./lake_picker { LakePicker }
 import ./lake_view { LakeView }
 import ./navigation
-import ./panel { Heading, Story, Tally }
+import ./panel { Heading, StoryAndNotices, Tally }
 import ./removing
 import ./sending { BrowserCopier, Copier }
 import ./sound { SoundButton }
@@ -44,7 +44,7 @@ view Page() {
     } else {
       <section class="play">
         <Tally/>
-        <Story/>
+        <StoryAndNotices/>
         <Toolbar/>
       </section>
     }

@@ -74,7 +74,7 @@ fn expect_true_guides(sketch: Sketch, matching: Upwellings) {
 
 test "the guides are true in every lake that's matched" {
   set_time_limit(120s)
-  for number in 1..=lakes.last_lake {
+  for number in 1..=lakes.lake_count {
     lake = lakes.lake(number)
     expect_true_guides(lake.sketch, lake.yesterday)
     expect_true_guides(lake.sketch, as_yesterday(lake))

@@ -3,7 +3,7 @@ import icons { Icon }
 import widgets/dialog
 import ./in_play
 import ./lake_id { LakeId, MadeLakeId }
-import ./lakes { LakeNumber, last_lake, named_lakes }
+import ./lakes { LakeNumber, lake_count, named_lakes }
 import ./navigation
 import ./progress
 import ./removing
@@ -26,7 +26,7 @@ pub view LakePicker() {
       if in_play.id is :numbered(number) and number > named_lakes.size {
         <LakeButton id={in_play.id}/>
       }
-      <button class="wander" on.click={navigation.open(:numbered(random_wild_lake()))}>
+      <button class="random-lake" on.click={navigation.open(:numbered(random_wild_lake()))}>
         "Random lake"
       </button>
     </div>
@@ -34,7 +34,7 @@ pub view LakePicker() {
       <span>"By hand"</span>
       if navigation.lake_at_hand() is some(id) and id is :made(_) { <LakeButton id={id}/> }
       <button
-        class="wander"
+        class="make-a-lake"
         aria-current={navigation.is_in_workshop}
         on.click={navigation.open_workshop()}
       >
@@ -49,7 +49,9 @@ pub view LakePicker() {
 view PlayedLakes() {
   var is_open = false
 
-  <button class="recall" aria-haspopup="dialog" on.click={@is_open = true}>"Played lakes"</button>
+  <button class="played-lakes" aria-haspopup="dialog" on.click={@is_open = true}>
+    "Played lakes"
+  </button>
   if @is_open {
     (made_lakes, numbers) = (progress.book.played_made_lakes(), progress.book.played_wild_lakes())
     <dialog.Dialog class="played" aria-label="Lakes you've played" on.close={@is_open = false}>
@@ -159,5 +161,5 @@ view LakeButton(id: LakeId, on.open) {
 fn is_current(id: LakeId) -> Bool { navigation.place == :lake(id) }
 
 fn random_wild_lake() -> LakeNumber {
-  named_lakes.size + 1 + Random.below(last_lake - named_lakes.size)
+  named_lakes.size + 1 + Random.below(lake_count - named_lakes.size)
 }

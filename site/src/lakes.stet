@@ -3,9 +3,9 @@ import ./lake { Lake }
 import ./maker { Recipe }
 import ./sketch { Style }
 
-pub const last_lake = 999
+pub const lake_count = 999
 
-pub type LakeNumber = Int where 1 <= it <= last_lake
+pub type LakeNumber = Int where 1 <= it <= lake_count
 
 // `seed` picks one of the recipe's patterns. Those of the named lakes were chosen for patterns that
 // forgive an unsteady hand. `brief` is shown until the lake is matched, and then `lesson`.

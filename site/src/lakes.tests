@@ -7,7 +7,7 @@ import ./upwellings { Upwellings }
 
 test "every lake can be made, and follows its recipe" {
   set_time_limit(120s)
-  for number in 1..=last_lake {
+  for number in 1..=lake_count {
     (recipe, made) = (entry(number).recipe, lake(number))
     expect made.start.count() == recipe.plates
     anchors = made.start.all.filter(each => each.is_anchored)
@@ -21,7 +21,7 @@ test "every lake can be made, and follows its recipe" {
 
 test "every lake's sketch shows what could be seen of yesterday, and nothing else" {
   set_time_limit(120s)
-  for number in 1..=last_lake {
+  for number in 1..=lake_count {
     made = lake(number)
     crust = Crust.over(made.yesterday)
     if entry(number).recipe.style == :junctions {

@@ -29,7 +29,7 @@ pub view Tally() {
   </div>
 }
 
-pub view Story() {
+pub view StoryAndNotices() {
   <div class="story" aria-live="polite">
     if game.has_won() {
       <h3>"Just like yesterday"</h3>

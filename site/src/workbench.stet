@@ -5,7 +5,7 @@ import ./workshop
 
 pub view Workbench() {
   <section class="play workbench" aria-label="Workshop">
-    <Verdict/>
+    <FairOrUnfair/>
     <Chosen/>
     <PatternTools/>
     <div class="notices" aria-live="polite" aria-busy={workshop.is_dragging}>
@@ -33,7 +33,7 @@ pub view Workbench() {
   </section>
 }
 
-view Verdict() {
+view FairOrUnfair() {
   <p class="verdict" class.unfair={workshop.verdict is :unfair(_)} role="status">
     if workshop.verdict is :fair(lake) {
       noun = if workshop.pattern.shows_junctions { "junction" } else { "stroke" }

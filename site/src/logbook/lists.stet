@@ -18,7 +18,7 @@ pub fn Logbook.played_wild_lakes(self) -> List<LakeNumber> {
   }
 
   var unmarked = List<LakeNumber>(), marked = List<LakeNumber>()
-  for number in named_lakes.size + 1..=lakes.last_lake {
+  for number in named_lakes.size + 1..=lakes.lake_count {
     // Each group has only its own kind of lake, in order of number.
     invariant every each in unmarked { each < number and @mark(:numbered(each)) == :unmatched }
     invariant every each in marked { each < number and @mark(:numbered(each)) != :unmatched }

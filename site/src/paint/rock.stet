@@ -87,5 +87,7 @@ fn picture(size: Int, pixel_at: fn(Int, Int) -> Pixel) -> Picture {
     }
   }
 
-  Picture { canvas: OffscreenCanvas(size, size), pixels: ImageData(bytes, size, size) }
+  drawn = Picture { canvas: OffscreenCanvas(size, size), pixels: ImageData(bytes, size, size) }
+  drawn.redraw()
+  drawn
 }

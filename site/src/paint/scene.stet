@@ -43,7 +43,7 @@ pub fn Painter.on(canvas: HTMLCanvasElement) -> Painter? {
   pen = try canvas.get_context("2d")
   bed = try document.create_element("canvas").get_context("2d")
   (tile, shore) = (rock.crust_tile(), rock.shore())
-  Painter { pen, bed, tile, shore, rock: try lay_rock(bed, tile, shore) }
+  Painter { pen, bed, tile, shore, rock: try repeated(tile, bed) }
 }
 
 // A browser that restarts its graphics wipes every canvas, and gives them back one at a time.
@@ -57,14 +57,12 @@ pub fn Painter.recover(edit self) {
   // Chromium shades a canvas that it has given back a little differently, until that's resized.
   resize(@bed.canvas, 1)
   @bed_shows = none
-  @rock = lay_rock(@bed, @tile, @shore) else return
+  @tile.redraw()
+  @shore.redraw()
+  @rock = repeated(@tile, @bed) else return
 }
 
-fn lay_rock(bed: Pen, tile: Picture, shore: Picture) -> CanvasPattern? {
-  tile.redraw()
-  shore.redraw()
-  bed.create_pattern(tile.canvas, "repeat")
-}
+fn repeated(tile: Picture, pen: Pen) -> CanvasPattern? { pen.create_pattern(tile.canvas, "repeat") }
 
 fn Painter.make_bed(edit self, wanted: Bed) {
   if @bed_shows == wanted { return }
