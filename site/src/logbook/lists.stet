@@ -50,13 +50,27 @@ pub fn Logbook.played_made_lakes(self) -> List<MadeLakeId> {
     }
   }
 
-  // Lakes of one name go by their codes.
-  rows = @made_codes().filter(code => not @is_removed(:made(code))).map(code => {
-    id = LakeId.made(code)
-    (@mark(id) != :unmatched, alphabetical(id.story().name), code)
-  })
+  codes = @listed_codes()
+  ids: List<MadeLakeId> = codes.map(code => LakeId.made(code))
+  prove every id: MadeLakeId { ids.has(id) == @is_listed(id) } by {
+    if id is :made(code) { prove ids.has(id) == codes.has(code) }
+  }
 
-  rows.sorted().map(row => LakeId.made(row.2))
+  ids
+}
+
+// Ids can't be compared, so lakes of one name are put in order by their codes.
+fn Logbook.listed_codes(self) -> List<Text> {
+  claim every code: Text { result.has(code) == @is_listed(:made(code)) }
+  claim every i in 1..result.size { @sort_key(result[i - 1]) <= @sort_key(result[i]) }
+
+  codes = @made_codes().filter(code => not @is_removed(:made(code)))
+  codes.map(code => @sort_key(code)).sorted().map(key => key.2)
+}
+
+fn Logbook.sort_key(self, code: Text) -> (Bool, Text, Text) {
+  id = LakeId.made(code)
+  (@mark(id) != :unmatched, alphabetical(id.story().name), code)
 }
 
 fn Logbook.made_codes(self) -> List<Text> {
