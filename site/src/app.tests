@@ -1,6 +1,6 @@
 import test_tabs { css }
 import vectors { vec2 }
-import ./browsing { drag, home_of, is_won, open_lake, open_nearly_won, start_of }
+import ./browsing { drag, expect_to_fit, home_of, is_won, open_lake, open_nearly_won, start_of }
 
 with test_tabs
 
@@ -31,7 +31,6 @@ test "on a small phone, the Reset button isn't cut off" {
   expect reset.x + reset.width <= 320.0
 }
 
-// The game clips what overflows, so asking whether the page scrolls sideways would find nothing.
 test "no words or controls run off the side of any screen, before or after a win" {
   set_time_limit(120s)
   for tab in [open_lake(538), open_nearly_won(413, 1, vec2(0.0, 0.0))] {
@@ -40,9 +39,7 @@ test "no words or controls run off the side of any screen, before or after a win
     ] {
       tab.resize(width, height)
       expect not tab.overflows_horizontally(css(".tools"))
-      for box in tab.bounding_boxes(css("main :is(h1, h2, h3, p, button, .lamps)")) {
-        expect box.x >= 0.0 and box.x + box.width <= F64(width)
-      }
+      expect_to_fit(tab, "main :is(h1, h2, h3, p, button, .lamps)", width)
     }
   }
 }

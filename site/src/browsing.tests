@@ -4,7 +4,7 @@ import test_tabs { BrowserTab, TestColor, css, open_blank_tab, wait }
 import ./address
 import ./draft { Draft, Pattern }
 import ./geometry { Point, Spot }
-import ./helpers { lake_of }
+import ./helpers { as_yesterday, lake_of }
 import ./lake_id { LakeId }
 import ./lakes
 import ./logbook { Logbook }
@@ -14,10 +14,15 @@ import ./upwellings { Upwellings }
 pub const first_version_logbook: [u8] = embed "samples/logbook.json"
 
 // Painting is slow without a GPU, so the tests ask for few frames and for lava that holds still.
-pub fn open_address(address: Str, browser: Str = "tab") -> BrowserTab {
+pub fn open_still_tab(browser: Str = "tab") -> BrowserTab {
   tab = open_blank_tab(browser: browser)
   tab.set_frame_rate(10)
   tab.set_reduced_motion(true)
+  tab
+}
+
+pub fn open_address(address: Str, browser: Str = "tab") -> BrowserTab {
+  tab = open_still_tab(browser: browser)
   tab.visit(address)
   tab
 }
@@ -53,8 +58,7 @@ pub fn open_saved(logbook: Str) -> BrowserTab {
 // Opens a lake with each upwelling in yesterday's place, except for one that's `offset` from it.
 pub fn open_nearly_won(number: Int, stray: Int, offset: Point) -> BrowserTab {
   lake = lakes.lake(number)
-  var list = copy lake.start.all
-  for i, home in lake.yesterday.spots() { list[i].spot = home }
+  var list = as_yesterday(lake).all
   list[stray].spot = Spot.near(home_of(number, stray) + offset)
   upwellings = Upwellings.of(list) else panic("the stray has no room there")
   var book = Logbook()
@@ -142,4 +146,11 @@ pub fn has_upwelling(tab: BrowserTab, point: Point) -> Bool {
   wait_for_paint()
   color = color_at(tab, point)
   color.r > 245 and color.g > 240 and color.b > 215
+}
+
+// The page clips what overflows, so asking whether it scrolls sideways would find nothing.
+pub fn expect_to_fit(tab: BrowserTab, selector: Str, width: Int) {
+  for box in tab.bounding_boxes(css(selector)) {
+    expect box.x >= 0.0 and box.x + box.width <= F64(width)
+  }
 }

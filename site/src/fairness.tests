@@ -1,6 +1,6 @@
 import random { Rng }
 import vectors { vec2 }
-import ./helpers { anchor, fullest, loose, loose_at, pattern_of, triangle }
+import ./helpers { anchor, diamond, fullest, loose, pattern_of, triangle }
 import ./hints { give_hint }
 import ./sliding { slide }
 
@@ -23,10 +23,6 @@ test "a cloud that leaves a stub by the shore is unfair" {
   expect (stub.length() - 45.0).abs() < 0.01 and stub.at(0.5).y > 415.0
   expect clue_count(triangle(clouds: [(0, 276)])) is none
   for y in [250, 275] { expect clue_count(triangle(clouds: [(0, y)])) == 4 }
-}
-
-fn diamond(height: Int, clouds: [(Int, Int)] = []) -> Pattern {
-  pattern_of(loose_at([(-150, 0), (150, 0), (0, -height), (0, height)]).all, clouds: clouds)
 }
 
 test "a short crack is unfair, whether or not the sketch shows it" {

@@ -1,26 +1,16 @@
 import random
 import vectors { vec2 }
 import ./crust { Crust }
-import ./helpers { Offset, crowd, loose_at }
+import ./helpers { Offset, as_yesterday, crowd, loose_at, thirds }
 import ./lake { Lake }
 import ./lakes
 import ./sliding { slide }
-
-// Its three cracks meet at (0, 75), and one runs straight up from there.
-fn thirds() -> Crust { Crust.over(loose_at([(-100, 0), (100, 0), (0, 200)])) }
 
 fn images(upwellings: Upwellings, index: Int) -> List<Spot> {
   for_upwelling(Sketch.of_cracks(thirds(), []), upwellings, index).filter_map(guide => {
     :reflection(line) = guide else return none
     Spot.near(line.to)
   })
-}
-
-// Each upwelling is in yesterday's place, and the lake's own anchors are still anchored.
-fn as_yesterday(lake: Lake) -> Upwellings {
-  var list = copy lake.start.all
-  for i, home in lake.yesterday.spots() { list[i].spot = home }
-  Upwellings.of(list) else panic("yesterday's places have room")
 }
 
 test "an upwelling is shown its neighbor's reflection, even if another in its plate is nearer" {

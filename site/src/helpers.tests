@@ -1,4 +1,5 @@
 // What the tests of the rules share.
+import vectors { vec2 }
 import ./crust { Crust }
 import ./draft { Draft, Pattern }
 import ./geometry { Spot, distance }
@@ -24,6 +25,16 @@ pub fn crowd(places: [(Offset, Offset)]) -> Upwellings {
   }
 
   upwellings
+}
+
+// Its three cracks meet at (0, 75), and one runs straight up from there.
+pub fn thirds() -> Crust { Crust.over(loose_at([(-100, 0), (100, 0), (0, 200)])) }
+
+// Each upwelling is in yesterday's place, and the lake's own anchors are still anchored.
+pub fn as_yesterday(lake: Lake) -> Upwellings {
+  var list = copy lake.start.all
+  for i, home in lake.yesterday.spots() { list[i].spot = home }
+  Upwellings.of(list) else panic("yesterday's places have room")
 }
 
 // Walks along each crack, which has to be drawn once in clear air and never under the steam, and
@@ -60,6 +71,14 @@ pub fn pattern_of(list: [Upwelling], clouds: [(Int, Int)] = []) -> Pattern {
 // Its junction is at (0, 4).
 pub fn triangle(clouds: [(Int, Int)] = []) -> Pattern {
   pattern_of([anchor(0, -200), loose(-180, 100), loose(180, 100)], clouds: clouds)
+}
+
+// Where its loose upwellings belong.
+pub const triangle_homes = [vec2(-180.0, 100.0), vec2(180.0, 100.0)]
+
+// The crack in its middle is too short at a height of 182, and long enough at 183.
+pub fn diamond(height: Int, clouds: [(Int, Int)] = []) -> Pattern {
+  pattern_of(loose_at([(-150, 0), (150, 0), (0, -height), (0, height)]).all, clouds: clouds)
 }
 
 // A fair pattern with all the upwellings and clouds that one can have.

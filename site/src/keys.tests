@@ -94,7 +94,7 @@ test "a run of nudges is saved to its end, and so is undoing it" {
   tab.reload()
   nudged = start_of(1, 1) + vec2(72.0, 0.0)
   expect has_upwelling(tab, nudged)
-  for key in ["n", "shift+down", "ctrl+z"] { tab.press(key) }
+  press_each(tab, "n shift+down ctrl+z")
   tab.reload()
   expect has_upwelling(tab, nudged)
 }

@@ -3,15 +3,13 @@ import json
 import test_tabs { css }
 import vectors { vec2 }
 import ./browsing {
-  drag, drag_loose, has_upwelling, heading, home_of, is_won, link_to, open_address, open_lake,
-  open_saved, start_of, tally, tells_of_link,
+  drag, drag_loose, expect_to_fit, has_upwelling, heading, home_of, is_won, link_to, open_address,
+  open_lake, open_saved, start_of, tally, tells_of_link,
 }
-import ./helpers { fullest, lake_of, made, triangle }
+import ./helpers { fullest, made, triangle, triangle_homes }
 import ./lake_id { LakeId }
 
 with test_tabs
-
-const homes = [vec2(-180.0, 100.0), vec2(180.0, 100.0)]
 
 test "two browsers get the same lake from a link, and a win marks it" {
   set_time_limit(120s)
@@ -23,7 +21,7 @@ test "two browsers get the same lake from a link, and a win marks it" {
     expect has_upwelling(tab, vec2(-224.0, 130.0)) and has_upwelling(tab, vec2(-119.0, 235.0))
     drag(tab, vec2(0.0, -200.0), vec2(0.0, -100.0))
     expect tab.has_text(css(".notice"), "anchored")
-    drag_loose(tab, id, homes)
+    drag_loose(tab, id, triangle_homes)
     expect is_won(tab) and tab.is_visible("Made lake, <b>Åsa & Bo</b> #1, matched")
     expect tab.address() == link_to(id)
       and tab.texts(css(".tools button")) == ["Make a lake", "Play again"]
@@ -46,8 +44,8 @@ test "a made lake is the last one played, and follows another tab" {
   set_time_limit(120s)
   id = made("Ash")
   (first, second) = (open_address(link_to(id)), open_address(link_to(id)))
-  drag_loose(first, id, homes[..1])
-  expect second.has_text(css(".notice"), "another tab") and has_upwelling(second, homes[0])
+  drag_loose(first, id, triangle_homes[..1])
+  expect second.has_text(css(".notice"), "another tab") and has_upwelling(second, triangle_homes[0])
   first.click("Undo")
   expect second.is_disabled("Reset")
   second.visit("/")
@@ -127,7 +125,7 @@ test "Played lakes lists the made lakes by name and mark, and leads back to each
   set_time_limit(120s)
   (ash, basalt) = (made("Ash"), made("Basalt"))
   tab = open_address(link_to(ash))
-  drag_loose(tab, ash, homes)
+  drag_loose(tab, ash, triangle_homes)
   tab.visit(link_to(made("Only seen")))
   tab.visit(link_to(basalt))
   expect tab.is_disabled("Reset") and tab.is_visible("Made lake, Basalt, not matched yet")
@@ -179,7 +177,5 @@ test "the longest name fits a small phone, over the lake and in the list" {
   tab.click("Played lakes")
   expect tab.texts(css("dialog h3")) == ["Made lakes", "Wild lakes"]
   expect not tab.overflows_horizontally(css(".heading h2, .lists, .made button"))
-  for box in tab.bounding_boxes(css("main :is(h2, button, bdi, small)")) {
-    expect box.x >= 0.0 and box.x + box.width <= 320.0
-  }
+  expect_to_fit(tab, "main :is(h2, button, bdi, small)", 320)
 }

@@ -2,15 +2,14 @@ import vectors { vec2 }
 import ./crust { Plate }
 import ./fairness { judge }
 import ./geometry { Spot }
-import ./helpers { anchor, loose, loose_at, pattern_of, triangle }
+import ./helpers { anchor, diamond, loose, pattern_of, triangle }
 
 fn words_for(verdict: fairness.Verdict) -> List<Text> {
   if verdict is :unfair(flaws) { reasons_for(flaws).map(reason => reason.words) } else { [] }
 }
 
 test "each kind of flaw is one reason" {
-  diamond = pattern_of(loose_at([(-150, 0), (150, 0), (0, -182), (0, 182)]).all)
-  expect words_for(judge(diamond.with_junctions(true))) == [
+  expect words_for(judge(diamond(182).with_junctions(true))) == [
     "A crack is too short, at 58.4 units. Each needs 60 units, even if the sketch doesn't show it.",
     "Two rings are too close, at 58.4 units. Rings have to be 60 units apart.",
   ]

@@ -1,51 +1,23 @@
 // Taking a made lake off Played lakes.
 import json
-import test_tabs { BrowserTab, css, open_blank_tab }
+import test_tabs { BrowserTab, css }
 import vectors { vec2 }
 import ./browsing {
-  drag, drag_loose, has_upwelling, is_won, link_to, open_address, open_draft, open_lake, open_saved,
-  saved_draft, start_of,
+  drag, drag_loose, expect_to_fit, has_upwelling, is_won, link_to, open_address, open_draft,
+  open_lake, open_saved, open_still_tab, press_each, saved_book, saved_draft, start_of,
 }
 import ./draft { Draft }
-import ./helpers { fullest, lake_of, made, triangle }
+import ./helpers { fullest, lake_of, made, triangle, triangle_homes }
 import ./lake_id { LakeId }
+import ./listing {
+  ash_row, astray, is_at_start, look_up_made_rows, made_rows, make_move, remove_ash,
+  remove_from_list,
+}
 import ./logbook { Logbook }
 
 with test_tabs
 
-const homes = [vec2(-180.0, 100.0), vec2(180.0, 100.0)]
-const astray = vec2(-300.0, -20.0)
-const remove_ash = "Remove Ash, 3 upwellings, cracks"
-const ash_row = "Ash | 3 upwellings, cracks | not matched yet"
 const basalt_row = "Basalt | 3 upwellings, junctions | not matched yet"
-
-fn make_move(tab: BrowserTab, id: LakeId) { drag_loose(tab, id, [astray]) }
-
-fn rows(tab: BrowserTab) -> List<Text> {
-  expect tab.is_visible(css("dialog.played"))
-  tab.texts(css(".made :is(bdi, span, small)")).chunks(3).map(row => row.join(" | "))
-}
-
-// Opens the list to read it, and closes it again.
-fn listed(tab: BrowserTab) -> List<Text> {
-  tab.click("Played lakes")
-  found = rows(tab)
-  tab.click("Close")
-  found
-}
-
-fn remove_from_list(tab: BrowserTab, button: Str) {
-  tab.click("Played lakes")
-  tab.click(button)
-  tab.click(css("dialog:not(.played) button", text: "Remove"))
-  tab.click("Close")
-}
-
-fn is_at_start(tab: BrowserTab, id: LakeId) -> Bool {
-  tab.is_disabled("Undo")
-    and tab.is_disabled("Reset")
-    and lake_of(id).start.all.all(each => each.is_anchored or has_upwelling(tab, each.spot.point()))
-}
 
 test "Remove asks first, takes off just that lake, and only a move puts it back" {
   set_time_limit(180s)
@@ -62,7 +34,7 @@ test "Remove asks first, takes off just that lake, and only a move puts it back"
   tab.click("Lake 1, First Light, not matched yet")
   saved = tab.stored(:local, "logbook")
   tab.click("Played lakes")
-  expect rows(tab) == [ash_row, basalt_row]
+  expect made_rows(tab) == [ash_row, basalt_row]
   for by_escape in [false, true] {
     tab.click(remove_ash)
     expect tab.is_visible("Remove “Ash”?")
@@ -71,25 +43,25 @@ test "Remove asks first, takes off just that lake, and only a move puts it back"
     }
 
     if by_escape { tab.press("escape") } else { tab.click("Cancel") }
-    expect tab.count(css("dialog")) == 1 and rows(tab) == [ash_row, basalt_row]
+    expect tab.count(css("dialog")) == 1 and made_rows(tab) == [ash_row, basalt_row]
     expect tab.stored(:local, "logbook") == saved and tab.is_focused(remove_ash)
   }
 
   tab.click(remove_ash)
   tab.click("Remove")
-  expect tab.count(css("dialog")) == 1 and rows(tab) == [basalt_row]
+  expect tab.count(css("dialog")) == 1 and made_rows(tab) == [basalt_row]
   tab.reload()
-  expect listed(tab) == [basalt_row]
+  expect look_up_made_rows(tab) == [basalt_row]
   tab.visit(link_to(basalt))
   expect has_upwelling(tab, astray)
   expect saved_draft(tab) == Draft { name: "Basalt", pattern: junctions }
 
   tab.visit(link_to(ash))
-  expect is_at_start(tab, ash) and listed(tab) == [basalt_row]
+  expect is_at_start(tab, ash) and look_up_made_rows(tab) == [basalt_row]
   drag(tab, vec2(-224.0, 130.0), vec2(-224.0, 130.0))
-  expect listed(tab) == [basalt_row]
+  expect look_up_made_rows(tab) == [basalt_row]
   make_move(tab, ash)
-  expect listed(tab) == [ash_row, basalt_row]
+  expect look_up_made_rows(tab) == [ash_row, basalt_row]
 }
 
 test "a won lake that's removed goes on showing, at its start and with its mark" {
@@ -97,18 +69,18 @@ test "a won lake that's removed goes on showing, at its start and with its mark"
   ash = made("Ash")
   tab = open_draft(triangle(), name: "Ash")
   tab.click("Play it")
-  drag_loose(tab, ash, homes)
+  drag_loose(tab, ash, triangle_homes)
   expect is_won(tab)
   remove_from_list(tab, remove_ash)
   for _ in 0..2 {
     expect tab.address() == link_to(ash) and not is_won(tab) and is_at_start(tab, ash)
-    expect tab.is_visible("Made lake, Ash, matched") and listed(tab) == []
+    expect tab.is_visible("Made lake, Ash, matched") and look_up_made_rows(tab) == []
     expect not tab.is_visible(css(".notice"))
     tab.reload()
   }
 
   make_move(tab, ash)
-  expect listed(tab) == ["Ash | 3 upwellings, cracks | matched"]
+  expect look_up_made_rows(tab) == ["Ash | 3 upwellings, cracks | matched"]
 }
 
 test "every tab follows a removal, and loses its Undo even if the lake was at its start" {
@@ -120,7 +92,9 @@ test "every tab follows a removal, and loses its Undo even if the lake was at it
     if is_reset { first.click("Reset") }
     expect first.is_enabled("Undo")
     remove_from_list(second, remove_ash)
-    for tab in [first, second] { expect is_at_start(tab, ash) and listed(tab) == [] }
+    for tab in [first, second] {
+      expect is_at_start(tab, ash) and look_up_made_rows(tab) == []
+    }
 
     expect first.has_text(css(".notice"), "removed from Played lakes in another tab")
   }
@@ -131,11 +105,11 @@ test "a tab that missed a removal can't undo its way back onto the list" {
   tab = open_address(link_to(made("Ash")))
   make_move(tab, made("Ash"))
   tab.click("Reset")
-  var book = Logbook.read(tab.stored(:local, "logbook") else "")
+  var book = saved_book(tab)
   book.remove(made("Ash"))
   tab.store(:local, "logbook", json.encode(book), is_heard: false)
   tab.click("Undo")
-  expect is_at_start(tab, made("Ash")) and listed(tab) == []
+  expect is_at_start(tab, made("Ash")) and look_up_made_rows(tab) == []
 }
 
 test "two tabs can remove one lake at once, and its hint still counts" {
@@ -146,9 +120,9 @@ test "two tabs can remove one lake at once, and its hint still counts" {
   first.click(remove_ash)
   remove_from_list(second, remove_ash)
   first.click("Remove")
-  expect first.count(css("dialog")) == 1 and rows(first) == []
+  expect first.count(css("dialog")) == 1 and made_rows(first) == []
   first.press("escape")
-  drag_loose(first, made("Ash"), homes)
+  drag_loose(first, made("Ash"), triangle_homes)
   expect first.is_visible("Made lake, Ash, matched with hints")
 }
 
@@ -163,7 +137,7 @@ test "Play it opens a removed lake with nothing to undo, and other lakes keep th
   tab.click("Make a lake")
   remove_from_list(tab, remove_ash)
   tab.click("Play it")
-  expect is_at_start(tab, ash) and listed(tab) == []
+  expect is_at_start(tab, ash) and look_up_made_rows(tab) == []
   make_move(tab, ash)
   tab.click("Lake 2, Three Ways, not matched yet")
   drag(tab, start_of(2, 1), start_of(2, 1) + 20.0)
@@ -171,7 +145,7 @@ test "Play it opens a removed lake with nothing to undo, and other lakes keep th
   expect tab.is_enabled("Undo") and has_upwelling(tab, start_of(2, 1) + 20.0)
   tab.click("Make a lake")
   tab.click("Play it")
-  expect tab.address() == link_to(ash) and is_at_start(tab, ash) and listed(tab) == []
+  expect tab.address() == link_to(ash) and is_at_start(tab, ash) and look_up_made_rows(tab) == []
 }
 
 test "an address that names no lake doesn't lead back to one that was removed from elsewhere" {
@@ -263,7 +237,7 @@ test "wherever a lake is removed from, only its link leads back to it, unless it
       var expected = copy book
       expected.remove(made("Ash"))
       expected.visit(home)
-      expect Logbook.read(tab.stored(:local, "logbook") else "") == expected
+      expect saved_book(tab) == expected
       tab.visit("/")
       expect tab.address() == link_to(home)
       tab.visit("/?workshop")
@@ -275,7 +249,7 @@ test "wherever a lake is removed from, only its link leads back to it, unless it
 test "lakes of one name are removed by keyboard on a small phone, and a wild one can't be" {
   set_time_limit(180s)
   tab = open_lake(412)
-  for key in ["n", "left"] { tab.press(key) }
+  press_each(tab, "n left")
   for id in [made("Ash"), made("Ash", pattern: triangle(clouds: [(0, 250)]))] {
     tab.visit(link_to(id))
     make_move(tab, id)
@@ -283,18 +257,18 @@ test "lakes of one name are removed by keyboard on a small phone, and a wild one
 
   tab.resize(320, 568)
   tab.press_in("Played lakes", "enter")
-  expect rows(tab) == [ash_row, "Ash | 3 upwellings, steam | not matched yet"]
+  expect made_rows(tab) == [ash_row, "Ash | 3 upwellings, steam | not matched yet"]
   for _ in 0..4 { tab.press("tab") }
   expect tab.is_focused("Remove Ash, 3 upwellings, steam")
   tab.press("enter")
   expect tab.is_focused("Cancel")
-  for key in ["tab", "enter"] { tab.press(key) }
-  expect rows(tab) == [ash_row]
+  press_each(tab, "tab enter")
+  expect made_rows(tab) == [ash_row]
 
   // The focus has gone to the other Ash.
   tab.press("enter")
   expect tab.address() == link_to(made("Ash")) and has_upwelling(tab, astray)
-  for key in ["enter", "tab", "tab", "enter", "tab", "enter"] { tab.press(key) }
+  press_each(tab, "enter tab tab enter tab enter")
   expect tab.texts(css("dialog h3")) == ["Wild lakes"]
   expect tab.texts(css("dialog button")) == ["Close", "412"]
   tab.press("escape")
@@ -304,22 +278,17 @@ test "lakes of one name are removed by keyboard on a small phone, and a wild one
 test "the longest name is removed by touch, and its row and question fit a small phone" {
   set_time_limit(120s)
   name = "W".repeat(30)
-  tab = open_blank_tab()
+  tab = open_still_tab()
   tab.add_touch_screen()
-  tab.set_frame_rate(10)
-  tab.set_reduced_motion(true)
   tab.resize(320, 568)
   tab.visit(link_to(made(name, pattern: fullest().with_junctions(true))))
   while not is_won(tab) { tab.press("h") }
   tab.tap("Played lakes")
   tab.tap("Remove {name}, 12 upwellings, junctions")
   expect not tab.overflows_horizontally(css("dialog, dialog :is(.lists, h2, p, button)"))
-  for box in tab.bounding_boxes(css("dialog, dialog :is(h2, p, button)")) {
-    expect box.x >= 0.0 and box.x + box.width <= 320.0
-  }
-
+  expect_to_fit(tab, "dialog, dialog :is(h2, p, button)", 320)
   tab.tap("Remove")
-  expect rows(tab) == [] and tab.has_text(css("dialog"), "will appear here")
+  expect made_rows(tab) == [] and tab.has_text(css("dialog"), "will appear here")
 }
 
 test "the keyboard keeps its place in a long list" {
@@ -332,7 +301,7 @@ test "the keyboard keeps its place in a long list" {
   tab.click("Played lakes")
   for (gone, next) in [("Try 400", "Try 401"), ("Try 499", "Try 498")] {
     tab.press_in("Remove {gone}, 3 upwellings, cracks", "enter")
-    for key in ["tab", "enter"] { tab.press(key) }
+    press_each(tab, "tab enter")
     expect tab.is_focused("{next}, not matched yet")
   }
 
@@ -348,6 +317,6 @@ test "a hint still counts against a lake that's removed from the workshop and th
   tab.type("Name", "Ash")
   tab.click("Play it")
   expect is_at_start(tab, made("Ash"))
-  drag_loose(tab, made("Ash"), homes)
+  drag_loose(tab, made("Ash"), triangle_homes)
   expect is_won(tab) and tab.is_visible("Made lake, Ash, matched with hints")
 }

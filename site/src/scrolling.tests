@@ -1,7 +1,7 @@
 // What's in view after going to a lake.
 import test_tabs { BoundingBox, BrowserTab, css }
-import ./browsing { heading, open_draft, open_lake }
-import ./helpers { made, triangle }
+import ./browsing { heading, lake_button, open_draft, open_lake, press_each }
+import ./helpers { triangle }
 
 with test_tabs
 
@@ -18,7 +18,7 @@ fn shows_name_and_lake(tab: BrowserTab, window_height: Int) -> Bool {
 test "on a phone, the lake that's chosen comes into view with its name" {
   set_time_limit(120s)
   tab = open_lake(412)
-  for key in ["n", "left"] { tab.press(key) }
+  press_each(tab, "n left")
   tab.resize(320, 640)
   tab.visit("/?lake=1")
   ways: List<(List<Str>, Str)> = [
@@ -39,7 +39,7 @@ test "on a phone, the lake that's chosen comes into view with its name" {
 }
 
 test "a double press on a lake doesn't take the hint that scrolls under it" {
-  (tab, nine) = (open_lake(1), css("button.lake", text: "9"))
+  (tab, nine) = (open_lake(1), lake_button(9))
   tab.resize(320, 640)
   scroll_to_bottom(tab)
   button = tab.bounding_box(nine)
@@ -76,7 +76,7 @@ test "every way to a lake shows it on a tall screen, and no other press scrolls 
   name = "W".repeat(30)
   tab = open_draft(triangle(), name: name)
   tab.click("Play it")
-  for key in ["n", "left"] { tab.press(key) }
+  press_each(tab, "n left")
   (made_lake, row) = ("Made lake, {name}, not matched yet", "{name}, not matched yet")
   tab.visit("/?lake=1")
   tab.press("h")

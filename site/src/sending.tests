@@ -1,10 +1,10 @@
 import test_tabs { BrowserTab, css }
 import vectors { vec2 }
 import ./browsing {
-  color_at, drag, drag_loose, heading, is_won, link_to, open_address, open_draft, tally,
-  saved_draft, wait_for_paint,
+  color_at, drag, drag_loose, expect_to_fit, heading, is_won, link_to, open_address, open_draft,
+  press_each, saved_draft, tally, wait_for_paint,
 }
-import ./helpers { fullest, loose, made, triangle }
+import ./helpers { fullest, loose, made, triangle, triangle_homes }
 
 with test_tabs
 
@@ -25,7 +25,7 @@ test "a copied link opens the draft in another browser, and later changes leave 
   drag(mine, vec2(180.0, 100.0), vec2(250.0, 30.0))
   expect not mine.is_visible("Link") and copy_link(mine) != link
   theirs = open_address(link, browser: "friend")
-  drag_loose(theirs, made(name), [vec2(-180.0, 100.0), vec2(180.0, 100.0)])
+  drag_loose(theirs, made(name), triangle_homes)
   expect heading(theirs) == ["Made lake", name] and is_won(theirs)
   mine.click("Undo")
   expect copy_link(mine) == link
@@ -58,7 +58,7 @@ fn expect_link_box_to_keep_its_keys() {
     expect tab.texts(css(".chosen p")) == ["Upwelling at (200, 120)"]
   }
 
-  for key in ["ctrl+a", "ctrl+c", "tab", "shift+right"] { tab.press(key) }
+  press_each(tab, "ctrl+a ctrl+c tab shift+right")
   expect saved_draft(tab).pattern.upwellings.all[2] == loose(220, 120)
 
   // `copied` doesn't see what the browser copies by itself, so it's pasted.
@@ -110,7 +110,7 @@ test "a renamed draft is a new lake, and the old one is as it was left" {
   set_time_limit(120s)
   tab = open_draft(triangle(), name: "Ash")
   tab.click("Play it")
-  drag_loose(tab, made("Ash"), [vec2(-180.0, 100.0), vec2(180.0, 100.0)])
+  drag_loose(tab, made("Ash"), triangle_homes)
   for (name, mark) in [("Basalt", "not matched yet"), ("Ash", "matched")] {
     tab.click(css(".lakes button", text: "Make a lake"))
     tab.type("Name", name)
@@ -121,7 +121,7 @@ test "a renamed draft is a new lake, and the old one is as it was left" {
 
 test "the keys still work when the focused button has been disabled" {
   tab = open_draft(triangle(clouds: [(0, 250)]))
-  for key in ["n", "n", "n", "n"] { tab.press(key) }
+  press_each(tab, "n n n n")
   tab.press_in("Remove", "enter")
   tab.press("ctrl+z")
   expect saved_draft(tab).pattern == triangle(clouds: [(0, 250)])
@@ -135,9 +135,7 @@ test "the fullest draft and its link fit every screen" {
   for (width, height) in [(280, 653), (320, 568), (568, 320), (768, 1024)] {
     tab.resize(width, height)
     expect not tab.overflows_horizontally(css(".tools, .tools button, textarea"))
-    for box in tab.bounding_boxes(css("main :is(h1, h2, p, button, input, textarea)")) {
-      expect box.x >= 0.0 and box.x + box.width <= F64(width)
-    }
+    expect_to_fit(tab, "main :is(h1, h2, p, button, input, textarea)", width)
   }
 }
 

@@ -1,13 +1,10 @@
 import vectors { vec2 }
-import ./helpers { Offset, expect_true_strokes, loose_at }
+import ./helpers { Offset, expect_true_strokes, loose_at, thirds }
 
 fn crust_of(places: [(Int, Int)]) -> Crust { Crust.over(loose_at(places)) }
 
 // Its one crack runs straight down the middle.
 fn halves() -> Crust { crust_of([(-100, 0), (100, 0)]) }
-
-// Its three cracks meet at (0, 75).
-fn thirds() -> Crust { crust_of([(-100, 0), (100, 0), (0, 200)]) }
 
 test "any mirrored pair matches a crack, in either order" {
   sketch = Sketch.of_cracks(halves(), [])

@@ -1,9 +1,9 @@
 // Plays three lakes at random, beside a plain model of what Undo should bring back.
 import json
 import random { Rng }
-import test_tabs { BrowserTab, css }
+import test_tabs { BrowserTab }
 import vectors { vec2 }
-import ./browsing { drag, is_won, open_lake, saved_book }
+import ./browsing { drag, is_won, lake_button, open_lake, saved_book }
 import ./geometry { Point }
 import ./lakes { LakeNumber }
 import ./sliding { slide }
@@ -78,7 +78,7 @@ test "Undo leads back through a lake's own moves, until a reload, Play again or 
         }
       }
       :press(number) => {
-        tab.click(css("button.lake", text: "{number}"))
+        tab.click(lake_button(number))
         showing = number
       }
       :move_elsewhere(number) => {
@@ -113,11 +113,11 @@ test "a move elsewhere clears Undo even if it's taken back, or if this tab never
     tab.press("n")
     tab.press("shift+down")
     expect tab.is_enabled("Undo")
-    tab.click(css("button.lake", text: "3"))
+    tab.click(lake_button(3))
     left = saved_layouts(tab)[1]
     save_elsewhere(tab, 2, lakes.lake(2).start, is_heard: is_heard)
     if is_heard { save_elsewhere(tab, 2, left) }
-    tab.click(css("button.lake", text: "2"))
+    tab.click(lake_button(2))
     expect tab.is_disabled("Undo") and tab.is_enabled("Reset") == is_heard
   }
 }

@@ -1,20 +1,21 @@
 // The list of the wild lakes that have been played.
 import json
 import random
-import test_tabs { BrowserTab, css }
-import ./browsing { drag, has_upwelling, is_won, open_lake, open_saved, start_of }
+import test_tabs { css }
+import ./browsing {
+  drag, expect_to_fit, has_upwelling, is_won, open_lake, open_saved, press_each, start_of,
+}
 import ./lakes
+import ./listing { wild_rows }
 import ./logbook { Attempt, Mark }
 
 with test_tabs
-
-fn listed(tab: BrowserTab) -> List<Text> { tab.texts(css("dialog .lake")) }
 
 test "a wild lake that was played can be found again, and one that was only looked at isn't listed" {
   set_time_limit(120s)
   tab = open_lake(413)
   tab.click("Played lakes")
-  expect listed(tab) == [] and tab.has_text(css("dialog"), "will appear here")
+  expect wild_rows(tab) == [] and tab.has_text(css("dialog"), "will appear here")
   tab.click("Close")
   drag(tab, start_of(413, 1), start_of(413, 1) + 20.0)
   tab.visit("/?lake=46")
@@ -23,7 +24,7 @@ test "a wild lake that was played can be found again, and one that was only look
   tab.click("Lake 1, First Light, not matched yet")
   tab.reload()
   tab.click("Played lakes")
-  expect listed(tab) == ["413", "46"] and not tab.has_text(css("dialog"), "will appear here")
+  expect wild_rows(tab) == ["413", "46"] and not tab.has_text(css("dialog"), "will appear here")
   expect tab.is_visible("Lake 46, Wild Lake, matched with hints")
   expect tab.texts(css("dialog .mark-helped")) == ["46"]
   tab.click("Lake 413, Wild Lake, not matched yet")
@@ -63,7 +64,7 @@ test "every wild lake with anything saved is listed, even if that's damaged, and
   tab.click("Played lakes")
   in_order = played.keys().sorted()
   with_mark = Mark.all.map(mark => in_order.filter(number => played.get(number) == mark))
-  expect listed(tab) == texts(with_mark[0] + (with_mark[1] + with_mark[2]).sorted())
+  expect wild_rows(tab) == texts(with_mark[0] + (with_mark[1] + with_mark[2]).sorted())
   expect tab.texts(css("dialog .mark-helped")) == texts(with_mark[1])
   expect tab.texts(css("dialog .mark-unaided")) == texts(with_mark[2])
 }
@@ -76,14 +77,14 @@ test "any move lists a lake for good, even one that's taken back, and a tap does
   drag(tab, start_of(20, 3), start_of(20, 3))
   for (number, keys) in [(21, "n left"), (22, "h"), (23, "n left ctrl+z"), (24, "n g")] {
     tab.visit("/?lake={number}")
-    for key in keys.words() { tab.press(key) }
+    press_each(tab, keys)
   }
 
   tab.visit("/?lake=22")
   tab.click("Reset")
   tab.click("Random lake")
   tab.click("Played lakes")
-  expect listed(tab) == ["21", "22", "23"]
+  expect wild_rows(tab) == ["21", "22", "23"]
 }
 
 test "the list works by keyboard, and its keys don't reach the lake" {
@@ -92,13 +93,13 @@ test "the list works by keyboard, and its keys don't reach the lake" {
   tab.press_in("Played lakes", "enter")
   tab.press("h")
   tab.press("escape")
-  expect listed(tab) == [] and tab.is_focused("Played lakes") and not is_won(tab)
-  for key in ["enter", "tab", "tab", "enter"] { tab.press(key) }
+  expect wild_rows(tab) == [] and tab.is_focused("Played lakes") and not is_won(tab)
+  press_each(tab, "enter tab tab enter")
   expect tab.address() == "/?lake=700" and tab.is_focused("Played lakes")
 
   // Choosing the lake that's showing only closes the list.
-  for key in ["h", "enter", "tab", "tab", "enter"] { tab.press(key) }
-  expect listed(tab) == [] and tab.address() == "/?lake=700" and tab.is_enabled("Undo")
+  press_each(tab, "h enter tab tab enter")
+  expect wild_rows(tab) == [] and tab.address() == "/?lake=700" and tab.is_enabled("Undo")
 }
 
 test "all 987 wild lakes fit a small phone, and the last can be reached" {
@@ -107,11 +108,9 @@ test "all 987 wild lakes fit a small phone, and the last can be reached" {
   tab = open_saved("\{\"marks\":[{marks}]}")
   tab.resize(320, 568)
   tab.click("Played lakes")
-  expect listed(tab).size == 987 and not tab.overflows_horizontally(css("dialog .lists, dialog ul"))
-  for box in tab.bounding_boxes(css("dialog, dialog :is(h2, button)")) {
-    expect box.x >= 0.0 and box.x + box.width <= 320.0
-  }
-
+  expect wild_rows(tab).size == 987
+    and not tab.overflows_horizontally(css("dialog .lists, dialog ul"))
+  expect_to_fit(tab, "dialog, dialog :is(h2, button)", 320)
   tab.focus("Lake 999, Wild Lake, matched with hints")
   for target in ["Close", "Lake 999, Wild Lake, matched with hints"] {
     box = tab.bounding_box(target)

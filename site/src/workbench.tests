@@ -3,12 +3,12 @@ import json
 import test_tabs { BrowserTab, css }
 import vectors { vec2 }
 import ./browsing {
-  color_at, drag, is_chalk, is_molten, open_address, open_lake, open_draft, pixel_of, saved_draft,
+  color_at, drag, is_chalk, is_molten, open_address, open_draft, open_lake, pixel_of, saved_draft,
   wait_for_paint,
 }
 import ./draft { Draft }
 import ./geometry { Point }
-import ./helpers { anchor, loose, loose_at, pattern_of, triangle }
+import ./helpers { anchor, diamond, loose, pattern_of, triangle }
 
 with test_tabs
 
@@ -46,8 +46,7 @@ test "a stub by the shore is marked, until its cloud is dragged off it" {
 
 test "a short crack is marked even under a cloud" {
   set_time_limit(120s)
-  diamond = loose_at([(-150, 0), (150, 0), (0, -182), (0, 182)])
-  tab = open_draft(pattern_of(diamond.all, clouds: [(0, 0)]))
+  tab = open_draft(diamond(182, clouds: [(0, 0)]))
   expect complaints(tab) == ["A crack is too short, at 58.4 units"]
     and is_marked(tab, vec2(0.0, 0.0))
   for y in [-182.0, 182.0] { drag(tab, vec2(0.0, y), vec2(0.0, y + y / 182.0)) }
@@ -102,12 +101,12 @@ test "on a small phone, the first reason shows with the whole lake, and doesn't 
   close = pattern_of([anchor(0, 0), loose(159, 0)])
 
   // This one's reason has the most words.
-  diamond = pattern_of(loose_at([(-150, 0), (150, 0), (0, -182), (0, 182)]).all)
+  wordiest = diamond(182)
   for name in ["", "W".repeat(30)] {
     tab = open_draft(triangle(), name: name)
     tab.resize(320, 640)
     buttons = tab.bounding_boxes(css(".chosen, .chosen + .tools"))
-    for (pattern, count) in [(close, 1), (diamond, 1), (close.with_junctions(true), 2)] {
+    for (pattern, count) in [(close, 1), (wordiest, 1), (close.with_junctions(true), 2)] {
       tab.store(:local, "draft", json.encode(Draft { name, pattern }))
       expect complaints(tab).size == count and shows_lake_and_first_reason(tab)
       expect tab.bounding_boxes(css(".chosen, .chosen + .tools")) == buttons

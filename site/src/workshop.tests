@@ -101,7 +101,7 @@ test "nothing in the workshop touches the lake that it covers" {
   tab.press_in("Make a lake", "enter")
   tab.pointer_up()
   drag(tab, start_of(2, 2), home_of(2, 2))
-  for key in ["h", "n", "shift+left", "ctrl+z"] { tab.press(key) }
+  press_each(tab, "h n shift+left ctrl+z")
   left = saved_draft(tab)
   hold(tab, vec2(0.0, 0.0), vec2(50.0, 50.0))
   tab.press_in("Lake 2, Three Ways, not matched yet", "enter")
