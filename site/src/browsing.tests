@@ -6,7 +6,7 @@ import ./draft { Draft, Pattern }
 import ./geometry { Point, Spot }
 import ./helpers { as_yesterday, lake_of }
 import ./lake_id { LakeId }
-import ./lakes
+import ./lakes { LakeNumber }
 import ./logbook { Logbook }
 import ./upwellings { Upwellings }
 
@@ -39,6 +39,24 @@ pub fn open_draft(pattern: Pattern, name: Str = "") -> BrowserTab {
 
 pub fn saved_book(tab: BrowserTab) -> Logbook {
   Logbook.read(tab.stored(:local, "logbook") else "\{}")
+}
+
+// The layouts of lakes 1 to 3. A claim in in_play.stet ties them to what the tab shows.
+pub fn saved_layouts(tab: BrowserTab) -> List<Upwellings> {
+  book = saved_book(tab)
+  List.filled_by(3, i => book.resume(:numbered(i + 1), lakes.lake(i + 1)).upwellings)
+}
+
+// Saves a layout as another tab would.
+pub fn save_elsewhere(
+  tab: BrowserTab,
+  number: LakeNumber,
+  upwellings: Upwellings,
+  is_heard: Bool = true,
+) {
+  var book = saved_book(tab)
+  book.write(:numbered(number), lakes.lake(number), upwellings)
+  tab.store(:local, "logbook", json.encode(book), is_heard: is_heard)
 }
 
 pub fn saved_draft(tab: BrowserTab) -> Draft {

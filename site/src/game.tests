@@ -1,4 +1,3 @@
-import json
 import test_tabs { css }
 import vectors { vec2 }
 import ./browsing {
@@ -7,7 +6,6 @@ import ./browsing {
 }
 import ./geometry { distance }
 import ./lakes
-import ./logbook { Logbook }
 
 with test_tabs
 
@@ -99,31 +97,4 @@ test "a second finger is ignored, and an interrupted touch is taken back" {
   expect has_upwelling(tab, home_of(2, 1)) and has_upwelling(tab, start_of(2, 2))
   tab.cancel_touch()
   expect has_upwelling(tab, start_of(2, 1))
-}
-
-type Move = drag | nudge | hint | undo | reset
-
-// A tab that's frozen, or kept for the Back button, doesn't hear what the others save.
-test "no move is saved over progress that its tab hasn't seen" {
-  set_time_limit(120s)
-  (tab, puzzle) = (open_lake(2), lakes.lake(2))
-  var further = copy puzzle.start, newer = Logbook()
-  slide(edit further, 2, home_of(2, 2))
-  newer.write(:numbered(2), puzzle, further)
-  for move in Move.all {
-    tab.store(:local, "logbook", none)
-    tab.reload()
-    drag(tab, start_of(2, 1), home_of(2, 1))
-    tab.store(:local, "logbook", json.encode(newer), is_heard: false)
-    match move {
-      :drag => drag(tab, home_of(2, 1), start_of(2, 1))
-      :nudge => tab.press("left")
-      :hint => tab.click("Hint")
-      :undo => tab.click("Undo")
-      :reset => tab.click("Reset")
-    }
-
-    expect tab.stored(:local, "logbook") == json.encode(newer)
-    expect has_upwelling(tab, home_of(2, 2)) and tab.is_disabled("Undo")
-  }
 }

@@ -27,23 +27,6 @@ test "a lake is as it was left, after a look at another and after a new visit" {
   expect heading(tab) == ["Lake 2", "Three Ways"] and has_upwelling(tab, home_of(2, 1))
 }
 
-test "two tabs keep each other's wins" {
-  (first, second) = (open_lake(1), open_lake(2))
-  drag(first, start_of(1, 1), home_of(1, 1))
-  for i in 1..=2 { drag(second, start_of(2, i), home_of(2, i)) }
-  expect first.texts(css(".mark-unaided")) == ["1", "2"]
-}
-
-test "a move in a tab that was left open keeps what was done in another" {
-  set_time_limit(120s)
-  (forgotten, recent) = (open_lake(3), open_lake(3))
-  drag(recent, start_of(3, 1), home_of(3, 1))
-  recent.close()
-  drag(forgotten, start_of(3, 4), start_of(3, 4) + 10.0)
-  forgotten.reload()
-  expect has_upwelling(forgotten, home_of(3, 1)) and has_upwelling(forgotten, start_of(3, 4) + 10.0)
-}
-
 test "a random lake is a wild one, and its address leads back to it" {
   tab = open_lake(1)
   tab.click("Random lake")

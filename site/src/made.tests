@@ -40,18 +40,6 @@ test "hints finish the fullest lake, and it's marked for that" {
   expect is_won(tab) and tab.is_visible("Made lake, {name}, matched with hints")
 }
 
-test "a made lake is the last one played, and follows another tab" {
-  set_time_limit(120s)
-  id = made("Ash")
-  (first, second) = (open_address(link_to(id)), open_address(link_to(id)))
-  drag_loose(first, id, triangle_homes[..1])
-  expect second.has_text(css(".notice"), "another tab") and has_upwelling(second, triangle_homes[0])
-  first.click("Undo")
-  expect second.is_disabled("Reset")
-  second.visit("/")
-  expect second.address() == link_to(id) and not tells_of_link(second)
-}
-
 test "a made lake's damaged layout is dropped, and its mark is kept" {
   set_time_limit(120s)
   tab = open_address(link_to(made("Ash")))

@@ -83,49 +83,6 @@ test "a won lake that's removed goes on showing, at its start and with its mark"
   expect look_up_made_rows(tab) == ["Ash | 3 upwellings, cracks | matched"]
 }
 
-test "every tab follows a removal, and loses its Undo even if the lake was at its start" {
-  set_time_limit(180s)
-  ash = made("Ash")
-  (first, second) = (open_address(link_to(ash)), open_address(link_to(ash)))
-  for is_reset in [false, true] {
-    drag_loose(first, ash, [astray, vec2(200.0, 200.0)])
-    if is_reset { first.click("Reset") }
-    expect first.is_enabled("Undo")
-    remove_from_list(second, remove_ash)
-    for tab in [first, second] {
-      expect is_at_start(tab, ash) and look_up_made_rows(tab) == []
-    }
-
-    expect first.has_text(css(".notice"), "removed from Played lakes in another tab")
-  }
-}
-
-test "a tab that missed a removal can't undo its way back onto the list" {
-  set_time_limit(120s)
-  tab = open_address(link_to(made("Ash")))
-  make_move(tab, made("Ash"))
-  tab.click("Reset")
-  var book = saved_book(tab)
-  book.remove(made("Ash"))
-  tab.store(:local, "logbook", json.encode(book), is_heard: false)
-  tab.click("Undo")
-  expect is_at_start(tab, made("Ash")) and look_up_made_rows(tab) == []
-}
-
-test "two tabs can remove one lake at once, and its hint still counts" {
-  set_time_limit(120s)
-  (first, second) = (open_address(link_to(made("Ash"))), open_lake(1))
-  first.press("h")
-  first.click("Played lakes")
-  first.click(remove_ash)
-  remove_from_list(second, remove_ash)
-  first.click("Remove")
-  expect first.count(css("dialog")) == 1 and made_rows(first) == []
-  first.press("escape")
-  drag_loose(first, made("Ash"), triangle_homes)
-  expect first.is_visible("Made lake, Ash, matched with hints")
-}
-
 test "Play it opens a removed lake with nothing to undo, and other lakes keep their Undo" {
   set_time_limit(180s)
   ash = made("Ash")

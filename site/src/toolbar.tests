@@ -62,17 +62,6 @@ test "the button of the lake that's showing changes nothing" {
   expect tab.is_disabled("Undo") and tab.is_disabled("Reset")
 }
 
-test "another tab's move clears the Undo of a lake that isn't showing" {
-  set_time_limit(120s)
-  first = open_lake(3)
-  drag(first, start_of(3, 1), home_of(3, 1))
-  first.click(lake_2)
-  drag(open_lake(3), start_of(3, 4), start_of(3, 4) + 30.0)
-  first.click(lake_3)
-  expect has_upwelling(first, home_of(3, 1)) and has_upwelling(first, start_of(3, 4) + 30.0)
-  expect first.is_disabled("Undo")
-}
-
 test "hints finish a lake, which is marked for that until it's matched without them" {
   tab = open_lake(2)
   tab.click("Hint")
@@ -92,25 +81,6 @@ test "a hint still counts after a reset and a reload" {
   tab.reload()
   for i in 1..=2 { drag(tab, start_of(2, i), home_of(2, i)) }
   expect tab.texts(css(".mark-helped")) == ["2"]
-}
-
-test "a hint counts in another tab that has the same lake open" {
-  (first, second) = (open_lake(2), open_lake(2))
-  first.click("Hint")
-  second.click("Reset")
-  for i in 1..=2 { drag(second, start_of(2, i), home_of(2, i)) }
-  expect second.texts(css(".mark-helped")) == ["2"]
-}
-
-test "another tab clears Undo if it plays the same lake, and not if it plays a different one" {
-  set_time_limit(120s)
-  (first, second) = (open_lake(2), open_lake(1))
-  drag(first, start_of(2, 1), home_of(2, 1))
-  second.click("Hint")
-  expect first.is_enabled("Undo") and not first.is_visible(css(".notice"))
-  second.click("Lake 2, Three Ways, not matched yet")
-  second.click("Reset")
-  expect first.is_disabled("Undo") and first.has_text(css(".notice"), "another tab")
 }
 
 test "moves and hints still count when nothing can be saved" {

@@ -1,9 +1,8 @@
 // Plays three lakes at random, beside a plain model of what Undo should bring back.
-import json
 import random { Rng }
-import test_tabs { BrowserTab }
+import test_tabs
 import vectors { vec2 }
-import ./browsing { drag, is_won, lake_button, open_lake, saved_book }
+import ./browsing { drag, is_won, lake_button, open_lake, save_elsewhere, saved_layouts }
 import ./geometry { Point }
 import ./lakes { LakeNumber }
 import ./sliding { slide }
@@ -28,24 +27,6 @@ fn draw_step(edit rng: Rng) -> Step {
 
 fn draw_offset(edit rng: Rng) -> Point {
   vec2(F64(rng.between(-30, 30)), F64(rng.between(-30, 30)))
-}
-
-// The layouts of lakes 1 to 3. A claim in game.stet ties them to what the tab shows.
-fn saved_layouts(tab: BrowserTab) -> List<Upwellings> {
-  book = saved_book(tab)
-  List.filled_by(3, i => book.resume(:numbered(i + 1), lakes.lake(i + 1)).upwellings)
-}
-
-// Saves a layout as another tab would.
-fn save_elsewhere(
-  tab: BrowserTab,
-  number: LakeNumber,
-  upwellings: Upwellings,
-  is_heard: Bool = true,
-) {
-  var book = saved_book(tab)
-  book.write(:numbered(number), lakes.lake(number), upwellings)
-  tab.store(:local, "logbook", json.encode(book), is_heard: is_heard)
 }
 
 test "Undo leads back through a lake's own moves, until a reload, Play again or another tab's move" {
@@ -104,20 +85,4 @@ test "Undo leads back through a lake's own moves, until a reload, Play again or 
   }
 
   expect undone >= 15
-}
-
-test "a move elsewhere clears Undo even if it's taken back, or if this tab never hears of it" {
-  set_time_limit(120s)
-  tab = open_lake(2)
-  for is_heard in [true, false] {
-    tab.press("n")
-    tab.press("shift+down")
-    expect tab.is_enabled("Undo")
-    tab.click(lake_button(3))
-    left = saved_layouts(tab)[1]
-    save_elsewhere(tab, 2, lakes.lake(2).start, is_heard: is_heard)
-    if is_heard { save_elsewhere(tab, 2, left) }
-    tab.click(lake_button(2))
-    expect tab.is_disabled("Undo") and tab.is_enabled("Reset") == is_heard
-  }
 }

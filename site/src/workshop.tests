@@ -1,4 +1,3 @@
-import json
 import test_tabs { BrowserTab, css }
 import vectors { vec2 }
 import ./browsing {
@@ -125,24 +124,6 @@ test "on a small phone, one finger moves a cloud, and an interrupted touch is ta
   tab.cancel_touch()
   expect saved_draft(tab).pattern == triangle(clouds: [(0, 250)])
   expect readout(tab) == "Upwelling at (180, 100)"
-}
-
-test "tabs share the draft, and none saves or undoes over a change that it hasn't seen" {
-  set_time_limit(120s)
-  (first, second) = (open_address("/?workshop"), open_address("/?workshop"))
-  first.click("Add cloud")
-  second.type("Name", "Ash")
-  expect first.is_enabled("Undo") and first.value("Name") == "Ash"
-  second.click("Add upwelling")
-  expect first.is_disabled("Undo") and first.has_text(css(".notice"), "another tab")
-  second.close()
-  for button in ["Undo", "Add upwelling", "New draft"] {
-    first.click("Sketch junctions")
-    newer = Draft { name: button, pattern: triangle(clouds: [(0, 250)]) }
-    first.store(:local, "draft", json.encode(newer), is_heard: false)
-    first.click(button)
-    expect saved_draft(first) == newer and first.is_disabled("Undo")
-  }
 }
 
 test "a draft that can't be read is kept aside, and the workshop says so" {
