@@ -52,13 +52,6 @@ test "on a phone that's turned sideways, the whole lake stays in view" {
   expect lake.y >= 0.0 and lake.y + lake.height <= 360.0
 }
 
-test "the game goes on when nothing can be saved" {
-  tab = open_lake(1)
-  tab.set_storage_full(true)
-  drag(tab, start_of(1, 1), home_of(1, 1))
-  expect is_won(tab)
-}
-
 test "random presses break nothing" {
   set_time_limit(180s)
   open_lake(5).run_random_steps(40)

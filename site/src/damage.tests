@@ -3,9 +3,10 @@ import json
 import test_tabs { BrowserTab, css }
 import vectors { vec2 }
 import ./browsing {
-  drag, first_version_logbook, has_upwelling, heading, home_of, is_won, open_lake, open_saved,
-  start_of, tally,
+  drag, first_version_logbook, has_upwelling, heading, home_of, is_won, link_to, open_address,
+  open_lake, open_saved, start_of, tally,
 }
+import ./helpers { made }
 import ./lakes
 import ./logbook { Logbook }
 
@@ -137,4 +138,28 @@ test "a layout that's found not to fit doesn't replace the copy of the text that
   tab.click("Played lakes")
   tab.click("Lake 999, Wild Lake, not matched yet")
   expect tab.is_disabled("Reset") and tab.stored(:local, "logbook.unread") == original
+}
+
+test "saved upwellings aren't used if one crowds another or is ashore" {
+  tab = open_lake(1)
+  for (spot, is_used) in [(`121, "y": 54`, true), (`121, "y": 53`, false), (`431, "y": 0`, false)] {
+    tab.store(:local, "logbook", first_version_logbook.replace(`250, "y": -250`, spot).utf8())
+    tab.visit("/?lake=999")
+    expect tab.is_enabled("Reset") == is_used
+  }
+}
+
+test "a made lake's damaged layout is dropped, and its mark is kept" {
+  set_time_limit(120s)
+  tab = open_address(link_to(made("Ash")))
+  for _ in 0..2 { tab.press("h") }
+  sound = tab.stored(:local, "logbook") else panic("nothing was saved")
+
+  // The first puts the anchor ashore, and the second makes it some other lake's.
+  for junk in ["-999", "-201"] {
+    tab.store(:local, "logbook", sound.replace("-200", junk))
+    tab.visit("/")
+    expect tab.has_text(css(".story"), "progress couldn't be read") and tab.is_disabled("Reset")
+    expect tab.is_visible("Made lake, Ash, matched with hints")
+  }
 }

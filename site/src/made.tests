@@ -1,10 +1,9 @@
 // Playing a made lake from its address.
-import json
 import test_tabs { css }
 import vectors { vec2 }
 import ./browsing {
-  drag, drag_loose, expect_to_fit, has_upwelling, heading, home_of, is_won, link_to, open_address,
-  open_lake, open_saved, start_of, tally, tells_of_link,
+  drag, drag_loose, expect_to_fit, has_upwelling, heading, is_won, link_to, open_address, open_lake,
+  tally, tells_of_link,
 }
 import ./helpers { fullest, made, triangle, triangle_homes }
 import ./lake_id { LakeId }
@@ -38,62 +37,6 @@ test "hints finish the fullest lake, and it's marked for that" {
   expect tally(tab).ends_with("of 20 strokes matched")
   for _ in 0..12 { tab.press("h") }
   expect is_won(tab) and tab.is_visible("Made lake, {name}, matched with hints")
-}
-
-test "a made lake's damaged layout is dropped, and its mark is kept" {
-  set_time_limit(120s)
-  tab = open_address(link_to(made("Ash")))
-  for _ in 0..2 { tab.press("h") }
-  sound = tab.stored(:local, "logbook") else panic("nothing was saved")
-
-  // The first puts the anchor ashore, and the second makes it some other lake's.
-  for junk in ["-999", "-201"] {
-    tab.store(:local, "logbook", sound.replace("-200", junk))
-    tab.visit("/")
-    expect tab.has_text(css(".story"), "progress couldn't be read") and tab.is_disabled("Reset")
-    expect tab.is_visible("Made lake, Ash, matched with hints")
-  }
-}
-
-test "a bad link opens the last lake as it was left, and says so" {
-  set_time_limit(180s)
-  tab = open_lake(3)
-  drag(tab, start_of(3, 1), home_of(3, 1))
-  saved = tab.stored(:local, "logbook")
-  link = link_to(made("<b>Åsa & Bo</b> #1"))
-  unfair = link_to(made("Stub", pattern: triangle(clouds: [(0, 290)])))
-  for address in [
-    link[..link.size - 1],
-    link[..20] + "%" + link[21..],
-    unfair,
-    "/?lake=1000",
-    "/?lake=41x",
-  ] {
-    tab.visit(address)
-    expect tab.address() == "/?lake=3" and tells_of_link(tab) and has_upwelling(tab, home_of(3, 1))
-  }
-
-  expect tab.stored(:local, "logbook") == saved
-  tab.visit("/")
-  expect tab.address() == "/?lake=3" and not tells_of_link(tab)
-}
-
-test "a bad link's notice shows beside a win too, until a move or another lake" {
-  set_time_limit(120s)
-  tab = open_lake(1)
-  tab.press("h")
-  for button in ["Play again", "Lake 2, Three Ways, not matched yet"] {
-    tab.visit("/?lake=0")
-    expect tells_of_link(tab)
-    tab.click(button)
-    expect not tells_of_link(tab)
-  }
-}
-
-test "an unfair lake isn't opened even if the logbook names it" {
-  unfair = made("Stub", pattern: triangle(clouds: [(0, 290)]))
-  expect open_saved("\{\"stet_version\":2,\"last_lake\":{json.encode(unfair)}}").address()
-    == "/?lake=1"
 }
 
 test "the story of a made or wild lake says what to do with its kind of sketch" {

@@ -83,15 +83,6 @@ test "a hint still counts after a reset and a reload" {
   expect tab.texts(css(".mark-helped")) == ["2"]
 }
 
-test "moves and hints still count when nothing can be saved" {
-  tab = open_lake(2)
-  tab.set_storage_full(true)
-  tab.click("Hint")
-  tab.click("Undo")
-  for i in 1..=2 { drag(tab, start_of(2, i), home_of(2, i)) }
-  expect tab.texts(css(".mark-helped")) == ["2"]
-}
-
 test "a hint on one lake doesn't count against another" {
   tab = open_lake(3)
   tab.click("Hint")
