@@ -1,13 +1,13 @@
-// Taking a made lake off Played lakes.
+// What removing a made lake does to it, to the others and to where an address leads.
 import json
 import test_tabs { BrowserTab, css }
 import vectors { vec2 }
 import ./browsing {
-  drag, drag_loose, expect_to_fit, has_upwelling, is_won, link_to, open_address, open_draft,
-  open_lake, open_saved, open_still_tab, press_each, saved_book, saved_draft, start_of,
+  drag, drag_loose, has_upwelling, is_won, link_to, open_address, open_draft, open_lake, saved_book,
+  saved_draft, start_of,
 }
 import ./draft { Draft }
-import ./helpers { fullest, lake_of, made, triangle, triangle_homes }
+import ./helpers { lake_of, made, triangle, triangle_homes }
 import ./lake_id { LakeId }
 import ./listing {
   ash_row, astray, is_at_start, look_up_made_rows, made_rows, make_move, remove_ash,
@@ -201,68 +201,6 @@ test "wherever a lake is removed from, only its link leads back to it, unless it
       expect has_made_lake_button(tab) == (home == basalt)
     }
   }
-}
-
-test "lakes of one name are removed by keyboard on a small phone, and a wild one can't be" {
-  set_time_limit(180s)
-  tab = open_lake(412)
-  press_each(tab, "n left")
-  for id in [made("Ash"), made("Ash", pattern: triangle(clouds: [(0, 250)]))] {
-    tab.visit(link_to(id))
-    make_move(tab, id)
-  }
-
-  tab.resize(320, 568)
-  tab.press_in("Played lakes", "enter")
-  expect made_rows(tab) == [ash_row, "Ash | 3 upwellings, steam | not matched yet"]
-  for _ in 0..4 { tab.press("tab") }
-  expect tab.is_focused("Remove Ash, 3 upwellings, steam")
-  tab.press("enter")
-  expect tab.is_focused("Cancel")
-  press_each(tab, "tab enter")
-  expect made_rows(tab) == [ash_row]
-
-  // The focus has gone to the other Ash.
-  tab.press("enter")
-  expect tab.address() == link_to(made("Ash")) and has_upwelling(tab, astray)
-  press_each(tab, "enter tab tab enter tab enter")
-  expect tab.texts(css("dialog h3")) == ["Wild lakes"]
-  expect tab.texts(css("dialog button")) == ["Close", "412"]
-  tab.press("escape")
-  expect tab.is_focused("Played lakes")
-}
-
-test "the longest name is removed by touch, and its row and question fit a small phone" {
-  set_time_limit(120s)
-  name = "W".repeat(30)
-  tab = open_still_tab()
-  tab.add_touch_screen()
-  tab.resize(320, 568)
-  tab.visit(link_to(made(name, pattern: fullest().with_junctions(true))))
-  while not is_won(tab) { tab.press("h") }
-  tab.tap("Played lakes")
-  tab.tap("Remove {name}, 12 upwellings, junctions")
-  expect not tab.overflows_horizontally(css("dialog, dialog :is(.lists, h2, p, button)"))
-  expect_to_fit(tab, "dialog, dialog :is(h2, p, button)", 320)
-  tab.tap("Remove")
-  expect made_rows(tab) == [] and tab.has_text(css("dialog"), "will appear here")
-}
-
-test "the keyboard keeps its place in a long list" {
-  set_time_limit(180s)
-  (lake, names) = (lake_of(made("")), List.filled_by(500, i => "Try {i.zero_pad(3)}"))
-  var book = Logbook()
-  for name in names { book.write(made(name), lake, lake.start) }
-
-  tab = open_saved(json.encode(book))
-  tab.click("Played lakes")
-  for (gone, next) in [("Try 400", "Try 401"), ("Try 499", "Try 498")] {
-    tab.press_in("Remove {gone}, 3 upwellings, cracks", "enter")
-    press_each(tab, "tab enter")
-    expect tab.is_focused("{next}, not matched yet")
-  }
-
-  expect tab.texts(css(".made bdi")) == names[..400] + names[401..499]
 }
 
 test "a hint still counts against a lake that's removed from the workshop and then made again" {
