@@ -17,18 +17,21 @@ pub fn Place.lake_id(self) -> LakeId {
   }
 }
 
-pub var place: Place = match destination_in_address() {
-  :lake(id) => :lake(id)
-  :workshop => :workshop(progress.last_played())
-  :unreadable | :nowhere => :lake(progress.last_played())
+// A bad link's notice lasts until the player moves or goes elsewhere.
+data Stay { place: Place, has_unread_link: Bool = false }
+
+var stay = match destination_in_address() {
+  :lake(id) => Stay { place: :lake(id) }
+  :workshop => Stay { place: :workshop(progress.last_played()) }
+  :nowhere => Stay { place: :lake(progress.last_played()) }
+  :unreadable => Stay { place: :lake(progress.last_played()), has_unread_link: true }
 }
 
+pub live place = @stay.place
 pub live is_in_workshop = @place is :workshop(_)
+pub live has_unread_link = @stay.has_unread_link
 
-// This lasts until the player moves or goes elsewhere.
-pub var has_unread_link = destination_in_address() == :unreadable
-
-pub fn forget_unread_link() { @has_unread_link = false }
+pub fn forget_unread_link() { @stay.has_unread_link = false }
 
 fn destination_in_address() -> Destination { address.destination(router.url, router.query("lake")) }
 
@@ -52,8 +55,7 @@ pub fn lake_at_hand() -> LakeId? {
 
 pub fn open_workshop() {
   game.cancel_drag()
-  forget_unread_link()
-  @place = :workshop(@place.lake_id())
+  @stay = Stay { place: :workshop(@place.lake_id()) }
   Window.focus("heading")
   scrolling.settle()
 }
@@ -63,12 +65,11 @@ pub fn open(next: LakeId) {
   workshop.cancel_drag()
   scrolling.settle()
   if next == lake_at_hand() {
-    @place = :lake(next)
+    @stay = Stay { place: :lake(next) }
   } else if next.can_open() {
     switch_to(next)
   } else {
-    @place = :lake(@place.lake_id())
-    @has_unread_link = true
+    @stay = Stay { place: :lake(@place.lake_id()), has_unread_link: true }
   }
 }
 
@@ -76,9 +77,8 @@ pub fn open(next: LakeId) {
 pub fn open_after(number: LakeNumber) { open(:numbered(LakeNumber.of(number + 1) else 1)) }
 
 fn switch_to(next: LakeId) {
-  forget_unread_link()
   game.put_lake_away()
   progress.change(it => it.visit(next))
-  @place = :lake(next)
+  @stay = Stay { place: :lake(next) }
   game.take_up_lake()
 }
