@@ -46,7 +46,6 @@ pub fn save_if_current(upwellings: Upwellings, is_hint: Bool) -> Bool {
   was_written = progress.change(it => {
     is_current = standing_in(it, played, puzzle) == expected
     if is_current { it.write(played, puzzle, upwellings, is_hint: is_hint) }
-
     is_current
   })
 

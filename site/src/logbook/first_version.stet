@@ -10,13 +10,13 @@ data LogbookV1 {
 
 pub LogbookV1 is Json
 
-// Whether it's a logbook of this version with an entry whose number is no lake's, which is damage.
+// Whether the text is of the first version, and has an entry whose number is no lake's.
 fn has_stray_number(text: Str) -> Bool {
   first = json.decode_strict<LogbookV1>(text) catch _ { return false }
   (first.attempts.keys() + first.marks.keys()).any(number => LakeNumber.of(number) is none)
 }
 
-// It leaves out an entry with a stray number.
+// This leaves out an entry with a stray number, so `Logbook.if_sound` has to look for those.
 fn by_id<T: Copy + Owned>(entries: Map<Int, T>) -> Map<LakeId, T> {
   claim every number: LakeNumber {
     identical(result.get(:numbered(number)), entries.get(number))
