@@ -1,7 +1,7 @@
 import test_tabs { BrowserTab, css }
 import ./browsing {
   drag, has_upwelling, hold, home_of, is_won, open_draft, open_lake, press_each, saved_draft,
-  start_of,
+  start_of, tally,
 }
 import ./helpers { anchor, loose, pattern_of, triangle }
 
@@ -23,6 +23,14 @@ test "a lake can be won by keys alone" {
   expect is_won(tab)
   tab.press("enter")
   expect tab.address() == "/?lake=2" and tab.texts(css(".mark-unaided")) == ["1"]
+}
+
+test "the README's keys win lake 1" {
+  tab = open_lake(1)
+  tab.press("n")
+  press_often(tab, "shift+right", 20)
+  press_often(tab, "shift+up", 7)
+  expect is_won(tab) and tally(tab) == "1 of 1 stroke matched"
 }
 
 test "N passes over the anchor, and a run of nudges is undone at once" {
